@@ -1,5 +1,7 @@
 // Checks a runner's punches against the visits that the runner has to make.
 
+part proofs/route
+
 // The code of a control, as its punching unit records it.
 pub type Control = Int where it >= 0
 
@@ -18,11 +20,67 @@ pub type Ruling = accepted(matches: List<Match>) | rejected(matches: List<Match>
 
 // All the visits that one runner has to make, in the order that the course lists them.
 pub type Route { pub readonly visits: List<Visit> = [] }
+  claim groups_are_unbroken(@visits)
+
+// Two visits may be made in either order only if they belong to one free-order group.
+pub spec fn in_one_group(a: Visit, b: Visit) -> Bool {
+  a.role is :free_order and b.role is :free_order and a.section == b.section
+}
+
+// No other visit is listed in the middle of a group.
+pub spec fn groups_are_unbroken(visits: [Visit]) -> Bool {
+  every last in 0..visits.size {
+    every first in 0..last {
+      if in_one_group(visits[first], visits[last]) { in_one_group(visits[last - 1], visits[last]) }
+    }
+  }
+}
+
+// The rules of the sport. `chosen` has the index of a punch for each of the first few visits. Each
+// is a punch at the right control, none is used twice, and they're in order except within a group.
+pub spec fn satisfies(visits: [Visit], punches: [Control], chosen: [Size]) -> Bool {
+  chosen.size <= visits.size
+    and every i in 0..chosen.size {
+      chosen[i] < punches.size and punches[chosen[i]] == visits[i].control
+    }
+    and every later in 0..chosen.size {
+      every earlier in 0..later {
+        chosen[earlier] != chosen[later]
+          and (chosen[earlier] < chosen[later] or in_one_group(visits[earlier], visits[later]))
+      }
+    }
+}
 
 // Judges a run. `punches` has the control of each punch, in the order that they were made.
 pub fn Route.check(self, punches: [Control]) -> Ruling {
+  spec met = result.matches()
+
+  // The matches are for the first visits of the route, and they keep the rules.
+  claim met.size <= @visits.size and every i in 0..met.size { met[i].visit == @visits[i] }
+  claim satisfies(@visits, punches, met.map(each_match => each_match.punch))
+
+  // No other way of reading the punches gets further along the route.
+  claim every other: List<Size> {
+    if satisfies(@visits, punches, other) { other.size <= met.size }
+  }
+
+  // The run is accepted if every visit is met, and otherwise the next one is named.
+  claim match result {
+    :accepted(_) => met.size == @visits.size
+    :rejected(_, missing) => met.size < @visits.size and missing == @visits[met.size]
+  }
+
+  claim never panics
+  claim terminates
+
   chosen = choose_punches(@visits, punches)
   matches = List.filled_by(chosen.size, i => Match { visit: @visits[i], punch: chosen[i] })
+  prove every other: List<Size> {
+    if satisfies(@visits, punches, other) { other.size <= chosen.size }
+  } by {
+    earliest_gets_furthest(@visits, punches, chosen, other, 0)
+  }
+
   if @visits.get(chosen.size) is some(missing) {
     :rejected(matches, missing)
   } else {
@@ -30,15 +88,45 @@ pub fn Route.check(self, punches: [Control]) -> Ruling {
   }
 }
 
+// The visits that were met, whether or not the run was accepted.
+pub fn Ruling.matches(self) -> [Match] {
+  match self {
+    :accepted(matches) => matches
+    :rejected(matches, _) => matches
+  }
+}
+
 // Gives each visit in turn the earliest punch that can serve it, and stops at a visit that has
 // none. An earlier punch leaves the most for the visits that follow, so it never has to go back.
 fn choose_punches(visits: [Visit], punches: [Control]) -> List<Size> {
+  proved require groups_are_unbroken(visits)
+  claim satisfies(visits, punches, result)
+  claim are_earliest(visits, punches, result)
+  claim is_stuck(visits, punches, result)
+
   var chosen = List<Size>(), is_used = List.filled(punches.size, false)
   var start: Size = 0  // The first punch that is late enough for this visit.
   var end: Size = 0    // Just past the latest punch that has been chosen.
   for index, visit in visits {
+    invariant chosen.size == index and is_used.size == punches.size
+    invariant satisfies(visits, punches, chosen) and are_earliest(visits, punches, chosen)
+    invariant every at in 0..punches.size { is_used[at] == chosen.has(at) }
+
+    // `end` is just past all the chosen punches, and `start` past those before the latest group.
+    invariant every i in 0..index { chosen[i] < end }
+    invariant end == 0 or any i in 0..index { chosen[i] == end - 1 }
+    invariant every i in 0..index {
+      chosen[i] < start or in_one_group(visits[i], visits[index - 1]) or i == index - 1
+    }
+
+    invariant start == 0 or any i in 0..index {
+      chosen[i] == start - 1 and not in_one_group(visits[i], visits[index - 1])
+    }
+
     if index > 0 and not visit.shares_group_with(visits[index - 1]) { start = end }
+
     punch = find_unused(punches, is_used, visit.control, start) else break
+    proof earliest_extends(visits, punches, chosen, punch)
     chosen.push(punch)
     is_used[punch] = true
     end = max(end, punch + 1)

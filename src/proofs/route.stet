@@ -1,0 +1,71 @@
+// Why taking the earliest punch for each visit never turns a valid run down.
+
+part of route
+
+// Whether the punch at `at` can serve the visit at `index`, given the choices for earlier visits.
+spec fn can_serve(
+  visits: [Visit],
+  punches: [Control],
+  chosen: [Size],
+  index: Int,
+  at: Int,
+) -> Bool {
+  0 <= index < visits.size
+    and index <= chosen.size
+    and 0 <= at < punches.size
+    and punches[at] == visits[index].control
+    and every i in 0..index {
+      chosen[i] != at and (chosen[i] < at or in_one_group(visits[i], visits[index]))
+    }
+}
+
+// No visit could have had an earlier punch than it was given.
+spec fn are_earliest(visits: [Visit], punches: [Control], chosen: [Size]) -> Bool {
+  every index in 0..chosen.size {
+    every at in 0..chosen[index] { not can_serve(visits, punches, chosen, index, at) }
+  }
+}
+
+// There's no next visit, or no punch can serve it.
+spec fn is_stuck(visits: [Visit], punches: [Control], chosen: [Size]) -> Bool {
+  every at in 0..punches.size { not can_serve(visits, punches, chosen, chosen.size, at) }
+}
+
+proof fn earliest_extends(visits: [Visit], punches: [Control], chosen: [Size], punch: Size) {
+  require satisfies(visits, punches, chosen), are_earliest(visits, punches, chosen)
+  require can_serve(visits, punches, chosen, chosen.size, punch)
+  require every at in 0..punch { not can_serve(visits, punches, chosen, chosen.size, at) }
+  claim satisfies(visits, punches, chosen + [punch])
+  claim are_earliest(visits, punches, chosen + [punch])
+}
+
+// No valid reading of the punches is longer than the earliest one. `other` agrees with `chosen`
+// before `index`, and is changed to agree with it one more visit at a time. If it were longer, its
+// next punch would in the end serve the visit at which `chosen` is stuck.
+proof fn earliest_gets_furthest(
+  visits: [Visit],
+  punches: [Control],
+  chosen: [Size],
+  other: [Size],
+  index: Int,
+) {
+  require satisfies(visits, punches, chosen), satisfies(visits, punches, other)
+  require are_earliest(visits, punches, chosen), is_stuck(visits, punches, chosen)
+  require 0 <= index <= min(chosen.size, other.size), every i in 0..index { other[i] == chosen[i] }
+  claim other.size <= chosen.size
+  decreases chosen.size - index
+
+  if index < min(chosen.size, other.size) {
+    next = exchanged(other, other[index], chosen[index])
+
+    // The visit moves to an earlier punch. If another visit had that one, the two are in one group,
+    // so they can trade.
+    prove satisfies(visits, punches, next)
+    earliest_gets_furthest(visits, punches, chosen, next, index + 1)
+  }
+}
+
+// Uses punch `a` wherever `b` was used, and `b` wherever `a` was.
+spec fn exchanged(chosen: [Size], a: Size, b: Size) -> [Size] {
+  chosen.map(at => if at == a { b } else if at == b { a } else { at })
+}
