@@ -19,8 +19,15 @@ pub data Match { visit: Visit, punch: Size }
 pub type Ruling = accepted(matches: List<Match>) | rejected(matches: List<Match>, missing: Visit)
 
 // All the visits that one runner has to make, in the order that the course lists them.
-pub type Route { pub readonly visits: List<Visit> = [] }
+pub type Route { pub readonly visits: List<Visit> }
   claim groups_are_unbroken(@visits)
+
+// A route comes from a course.
+internal fn Route.new(take visits: List<Visit>) -> Route {
+  proved require groups_are_unbroken(visits)
+
+  Route { visits }
+}
 
 // Two visits may be made in either order only if they belong to one free-order group.
 pub spec fn in_one_group(a: Visit, b: Visit) -> Bool {
