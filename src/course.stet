@@ -6,6 +6,13 @@ import ./route { Control, Route, Visit }
 pub type Section =
   | sequence(List<Control>)   // Controls in fixed order.
   | any_order(List<Control>)  // A group of controls in any order.
+  | butterfly(Butterfly)
+
+// A runner punches the center on arriving, and again at the end of every loop.
+pub data Butterfly { center: Control, loops: List<Loop> }
+
+// `controls` are in fixed order, and leave out the center.
+pub data Loop { name: Text, controls: List<Control> }
 
 // A course that has been checked for flaws.
 pub type Course { pub readonly sections: List<Section> }
@@ -13,7 +20,19 @@ pub type Course { pub readonly sections: List<Section> }
 // Why a course was refused. `section` is an index into its sections.
 pub type CourseError = no_sections | flawed(section: Size, flaw: Flaw)
 
-pub type Flaw = no_controls
+pub type Flaw =
+  | no_controls
+  | no_loops
+  | empty_loop(name: Text)
+  | duplicate_loop(name: Text)
+  | center_in_loop(name: Text)
+
+// Why a runner's loop orders were refused. `butterfly` is an index into those orders.
+pub type OrderError =
+  | wrong_count(butterflies: Size, orders: Size)
+  | unknown_loop(butterfly: Size, name: Text)
+  | repeated_loop(butterfly: Size, name: Text)
+  | omitted_loop(butterfly: Size, name: Text)
 
 CourseError is Shown {
   fn text(self) -> Text {
@@ -28,6 +47,25 @@ Flaw is Shown {
   fn text(self) -> Text {
     match self {
       :no_controls => "the section has no controls"
+      :no_loops => "the butterfly has no loops"
+      :empty_loop(name) => "loop {name} has no controls"
+      :duplicate_loop(name) => "the butterfly has two loops named {name}"
+      :center_in_loop(name) => "loop {name} lists the center, which is already required after it"
+    }
+  }
+}
+
+OrderError is Shown {
+  fn text(self) -> Text {
+    match self {
+      :wrong_count(butterflies, orders) => {
+        needed = butterflies.with_noun("loop order", "loop orders")
+        "the course needs {needed}, one for each butterfly, but the runner has {orders}"
+      }
+      :unknown_loop(butterfly, name) => "butterfly {butterfly + 1} has no loop {name}"
+      :repeated_loop(butterfly, name) =>
+        "the order for butterfly {butterfly + 1} repeats loop {name}"
+      :omitted_loop(butterfly, name) => "the order for butterfly {butterfly + 1} omits loop {name}"
     }
   }
 }
@@ -43,27 +81,99 @@ pub fn Course.new(take sections: List<Section>) -> Course {
 
 fn Section.flaw(self) -> Flaw? {
   match self {
-    :sequence(controls) | :any_order(controls) => if controls.is_empty() {
-      :no_controls
-    } else {
-      none
-    }
+    :sequence(controls) | :any_order(controls) if controls.is_empty() => :no_controls
+    :sequence(_) | :any_order(_) => none
+    :butterfly(butterfly) => butterfly.flaw()
   }
 }
 
-// Lists the visits that a runner has to make.
-pub fn Course.route(self) -> Route {
-  var visits = List<Visit>()
+fn Butterfly.flaw(self) -> Flaw? {
+  if @loops.is_empty() { return :no_loops }
+
+  var names = Set<Text>()
+  for Loop { name, controls } in @loops {
+    if names.has(name) { return :duplicate_loop(name) }
+    if controls.is_empty() { return :empty_loop(name) }
+
+    // Writing the center in a loop would ask for an extra punch, and disqualify every runner.
+    if controls.has(@center) { return :center_in_loop(name) }
+    names.add(name)
+  }
+
+  none
+}
+
+// Lists the visits that a runner has to make. `loop_orders` has one entry for each butterfly, in
+// the course's order, which names all of its loops in the order assigned to this runner.
+pub fn Course.route(self, loop_orders: [List<Text>]) -> Route {
+  butterflies = @sections.count(section => section is :butterfly(_))
+  if loop_orders.size != butterflies { fail OrderError.wrong_count(butterflies, loop_orders.size) }
+
+  var visits = List<Visit>(), butterfly_index: Size = 0
   for index, section in @sections {
     invariant route.groups_are_unbroken(visits) and every visit in visits { visit.section < index }
 
-    visits += match section {
-      :sequence(controls) => visits_to(controls, index, :fixed_order)
-      :any_order(controls) => visits_to(controls, index, :free_order)
+    match section {
+      :sequence(controls) => visits += visits_to(controls, index, :fixed_order)
+      :any_order(controls) => visits += visits_to(controls, index, :free_order)
+      :butterfly(butterfly) => {
+        loops = butterfly.loops_in_order(loop_orders[butterfly_index], butterfly_index)
+        visits += butterfly_visits(butterfly.center, loops, index)
+        butterfly_index += 1
+      }
     }
   }
 
   Route(visits)
+}
+
+// `index` says which butterfly this is, for an error.
+fn Butterfly.loops_in_order(self, order: [Text], index: Size) -> List<Loop> {
+  // The runner gets this butterfly's own loops, in exactly the assigned order.
+  claim if succeeds {
+    result.size == order.size
+      and every i, each_loop in result { each_loop.name == order[i] and @loops.has(each_loop) }
+  }
+
+  // Every loop is run, and none twice.
+  claim if succeeds {
+    order.all_distinct(name => name) and every each_loop in @loops { order.has(each_loop.name) }
+  }
+
+  by_name = Map.of(@loops, each_loop => (each_loop.name, each_loop))
+  var ordered = List<Loop>(), assigned = Set<Text>()
+  for position, name in order {
+    // `assigned` holds the names so far, so none of them has come twice.
+    invariant order[..position].all_distinct(earlier => earlier)
+      and every i in 0..position { assigned.has(order[i]) }
+
+    if assigned.has(name) { fail OrderError.repeated_loop(index, name) }
+    ordered.push(by_name.get(name) else fail OrderError.unknown_loop(index, name))
+    assigned.add(name)
+  }
+
+  for Loop { name, .. } in @loops {
+    if not assigned.has(name) { fail OrderError.omitted_loop(index, name) }
+  }
+
+  ordered
+}
+
+fn butterfly_visits(center: Control, loops: [Loop], section: Size) -> List<Visit> {
+  // The center comes first, and again after every loop.
+  claim result.map(visit => visit.control)
+    == [center] + loops.flat_map(each_loop => each_loop.controls + [center])
+
+  // None of these visits may be made out of order.
+  claim every visit in result { visit.section == section and visit.role is not :free_order }
+
+  var visits: List<Visit> = [Visit { control: center, section, role: :center_arrival }]
+  for Loop { name, controls } in loops {
+    visits += visits_to(controls, section, :on_loop(name))
+    visits.push(Visit { control: center, section, role: :center_return(name) })
+  }
+
+  visits
 }
 
 fn visits_to(controls: [Control], section: Size, role: route.Role) -> List<Visit> {

@@ -6,7 +6,12 @@ part proofs/route
 pub type Control = Int where it >= 0
 
 // Why the course asks for a visit.
-pub type Role = fixed_order | free_order
+pub type Role =
+  | fixed_order
+  | free_order
+  | center_arrival             // The first visit to a butterfly's center.
+  | on_loop(name: Text)        // A control on one of its loops.
+  | center_return(name: Text)  // The center again, at the end of that loop.
 
 // One required visit. `section` is the index of the part of the course that it belongs to.
 pub data Visit { control: Control, section: Size, role: Role }
