@@ -1,0 +1,123 @@
+// Reads courses and runs from text. Each line is a keyword and its values, and # starts a comment.
+
+import ./course { Butterfly, Course, CourseError, Flaw, Loop, Section }
+import ./route { Control }
+
+// One runner's assigned loop orders, and the punches from their card.
+pub data Run { loop_orders: List<List<Text>>, punches: List<Control> }
+
+// Lines are numbered from 1.
+pub type ReadError = no_sections | no_punches | at_line(number: Int, problem: Problem)
+
+pub type Problem =
+  | not_a_course_keyword(Text)
+  | not_a_run_keyword(Text)
+  | not_a_control(Text)
+  | not_one_center
+  | unnamed_loop
+  | loop_outside_butterfly
+  | flawed(Flaw)
+
+ReadError is Shown {
+  fn text(self) -> Text {
+    match self {
+      :no_sections => CourseError.no_sections.text()
+      :no_punches => "there's no punches line"
+      :at_line(number, problem) => "line {number}: {problem}"
+    }
+  }
+}
+
+Problem is Shown {
+  fn text(self) -> Text {
+    match self {
+      :not_a_course_keyword(word) =>
+        "expected sequence, any-order, butterfly or loop, but found {word}"
+      :not_a_run_keyword(word) => "expected loops or punches, but found {word}"
+      :not_a_control(word) => "expected a control code, such as 31, but found {word}"
+      :not_one_center => "a butterfly needs exactly one center control"
+      :unnamed_loop => "a loop needs a name, and then its controls"
+      :loop_outside_butterfly => "a loop has to follow a butterfly or another loop"
+      :flawed(flaw) => flaw.text()
+    }
+  }
+}
+
+pub fn read_course(text: Str) -> Course {
+  var sections = List<Section>(), line_numbers = List<Int>()
+  for line in lines_of(text) {
+    if line.keyword == "loop" {
+      add_loop(edit sections, line)
+    } else {
+      sections.push(line.section())
+      line_numbers.push(line.number)
+    }
+  }
+
+  Course(sections) catch e {
+    match e {
+      :no_sections => fail ReadError.no_sections
+      :flawed(section, flaw) => fail ReadError.at_line(line_numbers[section], :flawed(flaw))
+    }
+  }
+}
+
+pub fn read_run(text: Str) -> Run {
+  lines = lines_of(text)
+  var run = Run { loop_orders: [], punches: [] }
+  for line in lines {
+    match line.keyword {
+      "loops" => run.loop_orders.push(line.values.map(name => Text(name)))
+      "punches" => run.punches += line.controls(line.values)
+      else => fail line.error(:not_a_run_keyword(line.keyword))
+    }
+  }
+
+  // An empty file is likelier to be a failed download than a blank card.
+  if not lines.any(line => line.keyword == "punches") { fail ReadError.no_punches }
+  run
+}
+
+type Line { number: Int, keyword: Str, values: List<Str> }
+
+// Leaves out comments and blank lines.
+fn lines_of(text: Str) -> List<Line> {
+  var lines = List<Line>()
+  for index, line in text.lines() {
+    (content, _) = line.cut('#')
+    words = content.words().list()
+    keyword = words.first() else continue
+    lines.push(Line { number: index + 1, keyword, values: words[1..] })
+  }
+
+  lines
+}
+
+fn Line.section(self) -> Section {
+  match @keyword {
+    "sequence" => :sequence(@controls(@values))
+    "any-order" => :any_order(@controls(@values))
+    "butterfly" => {
+      [center] = @controls(@values) else fail @error(:not_one_center)
+      :butterfly(Butterfly { center, loops: [] })
+    }
+    else => fail @error(:not_a_course_keyword(@keyword))
+  }
+}
+
+fn add_loop(edit sections: List<Section>, line: Line) {
+  if edit sections.last() is some(:butterfly(butterfly)) {
+    name = line.values.first() else fail line.error(:unnamed_loop)
+    butterfly.loops.push(Loop { name, controls: line.controls(line.values[1..]) })
+  } else {
+    fail line.error(:loop_outside_butterfly)
+  }
+}
+
+fn Line.controls(self, words: [Str]) -> List<Control> {
+  words.map(word => parse_control(word) else fail @error(:not_a_control(word)))
+}
+
+fn Line.error(self, take problem: Problem) -> ReadError { :at_line(@number, problem) }
+
+fn parse_control(word: Str) -> Control? { Control.of(try word.parse_digits(10)) }

@@ -1,0 +1,75 @@
+const sample_course = """
+  # The long course
+  sequence 31 32
+
+  any-order 41 42  # in the park
+  butterfly 100
+    loop A 51 52
+    loop north 61
+  sequence 033
+  """
+
+test "a course with every kind of section" {
+  text = each(sample_course, "\u{feff}" + sample_course.replace("\n", "\r\n").replace(" ", "\t"))
+  loops: List<Loop> = [
+    Loop { name: "A", controls: [51, 52] },
+    Loop { name: "north", controls: [61] },
+  ]
+  expect read_course(text).sections == [
+    :sequence([31, 32]),
+    :any_order([41, 42]),
+    :butterfly(Butterfly { center: 100, loops }),
+    :sequence([33]),
+  ]
+}
+
+fn course_error(text: Str) -> Text {
+  _ = read_course(text) catch e { return e.text() }
+  "no error"
+}
+
+test "a mistake in a course is reported with its line" {
+  expect course_error("# nothing yet\n") == "the course has no controls"
+  expect course_error("\nscore 31")
+    == "line 2: expected sequence, any-order, butterfly or loop, but found score"
+  expect course_error("sequence 31,32")
+    == "line 1: expected a control code, such as 31, but found 31,32"
+  expect course_error("sequence 31\nany-order") == "line 2: the section has no controls"
+  expect course_error(each("butterfly", "butterfly 100 101"))
+    == "line 1: a butterfly needs exactly one center control"
+  expect course_error("butterfly 100\nloop") == "line 2: a loop needs a name, and then its controls"
+}
+
+test "a loop belongs to the butterfly just above it" {
+  expect course_error("loop A 51") == "line 1: a loop has to follow a butterfly or another loop"
+  expect read_course("butterfly 100\nloop A 51\nsequence 31\nloop B 61") fails ReadError.at_line(
+    4,
+    :loop_outside_butterfly,
+  )
+}
+
+test "a flaw in a butterfly is reported at the butterfly's line" {
+  opening = "butterfly 90\nloop A 41\n\nbutterfly 100\n"
+  expect course_error(opening) == "line 4: the butterfly has no loops"
+  expect course_error(opening + "loop A") == "line 4: loop A has no controls"
+  expect course_error(opening + "loop A 51\nloop A 52")
+    == "line 4: the butterfly has two loops named A"
+  expect course_error(opening + "loop A 51 100")
+    == "line 4: loop A lists the center, which is already required after it"
+}
+
+test "a run's punches may take several lines" {
+  expect read_run("# Ann\nloops B A\nloops 2 1\npunches 31 0\npunches 9223372036854775807")
+    == Run { loop_orders: [["B", "A"], ["2", "1"]], punches: [31, 0, Int.max_value()] }
+}
+
+test "a blank card has to be written as one" {
+  expect read_run("punches") == Run { loop_orders: [], punches: [] }
+  expect read_run(each("", "loops A B")) fails ReadError.no_punches
+}
+
+test "a punch that can't be read is never skipped" {
+  word = each("3l", "-31", "+31", "31.0", "9223372036854775808")
+  expect read_run("punches 31 {word}") fails ReadError.at_line(1, :not_a_control(word))
+  expect read_run("punches 31\n32 33") fails ReadError.at_line(2, :not_a_run_keyword("32"))
+}
