@@ -147,7 +147,8 @@ fn choose_punches(visits: [Visit], punches: [Control]) -> List<Size> {
   chosen
 }
 
-fn Visit.shares_group_with(self, other: Visit) -> Bool {
+// Whether the two visits may be made in either order.
+pub fn Visit.shares_group_with(self, other: Visit) -> Bool {
   @section == other.section and @role is :free_order and other.role is :free_order
 }
 
