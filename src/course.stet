@@ -70,7 +70,7 @@ OrderError is Shown {
   }
 }
 
-pub fn Course.new(take sections: List<Section>) -> Course {
+pub fn Course.new(take sections: List<Section>) -> Course fails CourseError {
   if sections.is_empty() { fail CourseError.no_sections }
   for index, section in sections {
     if section.flaw() is some(flaw) { fail CourseError.flawed(index, flaw) }
@@ -105,7 +105,7 @@ fn Butterfly.flaw(self) -> Flaw? {
 
 // Lists the visits that a runner has to make. `loop_orders` has one entry for each butterfly, in
 // the course's order, which names all of its loops in the order assigned to this runner.
-pub fn Course.route(self, loop_orders: [List<Text>]) -> Route {
+pub fn Course.route(self, loop_orders: [List<Text>]) -> Route fails OrderError {
   butterflies = @sections.count(section => section is :butterfly(_))
   if loop_orders.size != butterflies { fail OrderError.wrong_count(butterflies, loop_orders.size) }
 

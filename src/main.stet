@@ -3,8 +3,7 @@
 import cli
 import io
 import system
-import ./notation
-import ./report
+import ./punchcheck
 
 // Checks a runner's punches against a course. Exits with 0 if the run is accepted, 1 if it's
 // rejected, and 2 if the input has a mistake.
@@ -27,13 +26,13 @@ fn mistake_in(file: cli.File, message: Str) -> Failure { :bad_input("{file.text(
 // Prints the ruling, and returns whether the run was accepted.
 fn judge(options: Options) -> Bool {
   course_text = read_file(options.course)
-  course = notation.read_course(course_text) catch e { fail mistake_in(options.course, e.text()) }
+  course = punchcheck.read_course(course_text) catch e { fail mistake_in(options.course, e.text()) }
   run_text = read_file(options.run)
-  run = notation.read_run(run_text) catch e { fail mistake_in(options.run, e.text()) }
+  run = punchcheck.read_run(run_text) catch e { fail mistake_in(options.run, e.text()) }
   route = course.route(run.loop_orders) catch e { fail mistake_in(options.run, e.text()) }
 
   ruling = route.check(run.punches)
-  io.with_stdout(add => add(report.explain(ruling, run.punches))) catch e {
+  io.with_stdout(add => add(punchcheck.explain(ruling, run.punches))) catch e {
     fail Failure.lost_output("the output is incomplete: {e.text()}")
   }
 

@@ -1,0 +1,40 @@
+// Checks an orienteer's punches against a course. This module is the library's whole interface.
+//
+// Build a `Course`, get a runner's `Route` from `course.route(loop_orders)`, and get a `Ruling`
+// from `route.check(punches)`.
+
+pub module
+
+import ./course
+import ./notation
+import ./report
+import ./route
+
+pub type Control = route.Control
+
+pub type Course = course.Course
+pub type Section = course.Section
+pub type Butterfly = course.Butterfly
+pub type Loop = course.Loop
+pub type CourseError = course.CourseError
+pub type Flaw = course.Flaw
+pub type OrderError = course.OrderError
+
+pub type Route = route.Route
+pub type Visit = route.Visit
+pub type Role = route.Role
+pub type Ruling = route.Ruling
+pub type Match = route.Match
+
+pub type Run = notation.Run
+pub type ReadError = notation.ReadError
+pub type Problem = notation.Problem
+
+// Reads a course from the text of a course file.
+pub fn read_course(text: Str) -> Course fails ReadError { notation.read_course(text) }
+
+// Reads a runner's loop orders and punches from the text of a run file.
+pub fn read_run(text: Str) -> Run fails ReadError { notation.read_run(text) }
+
+// Words a ruling for an official. `punches` are the ones that it was made on.
+pub fn explain(ruling: Ruling, punches: [Control]) -> Text { report.explain(ruling, punches) }
