@@ -143,9 +143,10 @@ fn Butterfly.loops_in_order(self, order: [Text], index: Size) -> List<Loop> {
   by_name = Map.of(@loops, each_loop => (each_loop.name, each_loop))
   var ordered = List<Loop>(), assigned = Set<Text>()
   for position, name in order {
-    // `assigned` holds the names so far, so none of them has come twice.
+    // `assigned` holds the names so far, and none of them has come twice.
     invariant order[..position].all_distinct(earlier => earlier)
       and every i in 0..position { assigned.has(order[i]) }
+      and every earlier in assigned { order.has(earlier) }
 
     if assigned.has(name) { fail OrderError.repeated_loop(index, name) }
     ordered.push(by_name.get(name) else fail OrderError.unknown_loop(index, name))

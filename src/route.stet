@@ -120,8 +120,9 @@ fn choose_punches(visits: [Visit], punches: [Control]) -> List<Size> {
   var start: Size = 0  // The first punch that is late enough for this visit.
   var end: Size = 0    // Just past the latest punch that has been chosen.
   for index, visit in visits {
-    invariant chosen.size == index and is_used.size == punches.size
+    // The choices so far keep the rules, and none of them could be earlier.
     invariant satisfies(visits, punches, chosen) and are_earliest(visits, punches, chosen)
+    invariant chosen.size == index and is_used.size == punches.size
     invariant every at in 0..punches.size { is_used[at] == chosen.has(at) }
 
     // `end` is just past all the chosen punches, and `start` past those before the latest group.
