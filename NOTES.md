@@ -21,3 +21,15 @@
 5. An accepted run shows, for each visit, a punch that really was made at that control.
 6. A rejected run names the first requirement that couldn't be met.
 7. A mistake in a course or a file is reported as a mistake, and never as a ruling on a runner.
+
+## Other rules
+- If several controls of a free-order group are missing, the ruling names the one that's listed
+  first, and shows no matches for the visits that are listed after it.
+- If several punches could satisfy a visit, the earliest is shown.
+- Only the order of punches is judged, and not their times. A start or a finish is checked only if
+  the course lists it as a control.
+- A course is refused if it, a section or a loop is empty, if a butterfly has no loops or two of one
+  name, or if a loop lists its own center. Different loops and sections may share controls.
+- A loop's controls are in fixed order. Its name is case-sensitive, and in a file is one word.
+- A run file with no `punches` line is a mistake. A blank card is a `punches` line with no codes.
+- Files are UTF-8, `#` starts a comment, and 031 is the same control as 31.
