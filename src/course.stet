@@ -16,6 +16,7 @@ pub data Loop { name: Text, controls: List<Control> }
 
 // A course that has been checked for flaws.
 pub type Course { pub readonly sections: List<Section> }
+  claim is_valid_course(@sections)
 
 // Why a course was refused. `section` is an index into its sections.
 pub type CourseError = no_sections | flawed(section: Size, flaw: Flaw)
@@ -70,7 +71,36 @@ OrderError is Shown {
   }
 }
 
+// A course asks for at least one visit, and so does each of its sections.
+pub spec fn is_valid_course(sections: [Section]) -> Bool {
+  sections.size > 0 and every section in sections { is_valid_section(section) }
+}
+
+pub spec fn is_valid_section(section: Section) -> Bool {
+  match section {
+    :sequence(controls) | :any_order(controls) => controls.size > 0
+    :butterfly(butterfly) => is_valid_butterfly(butterfly)
+  }
+}
+
+pub spec fn is_valid_butterfly(butterfly: Butterfly) -> Bool {
+  butterfly.loops.size > 0
+    and butterfly.loops.all_distinct(each_loop => each_loop.name)
+    and every each_loop in butterfly.loops {
+      each_loop.controls.size > 0 and not each_loop.controls.has(butterfly.center)
+    }
+}
+
 pub fn Course.new(take sections: List<Section>) -> Course fails CourseError {
+  // Every valid course is taken just as it was given, and no other is.
+  claim succeeds == is_valid_course(old sections)
+  claim if succeeds { result.sections == old sections }
+
+  // A refusal points to the first section that has a flaw.
+  claim if fails :flawed(index, _) {
+    (old sections).find_where(section => not is_valid_section(section)) == index
+  }
+
   if sections.is_empty() { fail CourseError.no_sections }
   for index, section in sections {
     if section.flaw() is some(flaw) { fail CourseError.flawed(index, flaw) }
@@ -88,10 +118,19 @@ fn Section.flaw(self) -> Flaw? {
 }
 
 fn Butterfly.flaw(self) -> Flaw? {
+  claim (result is none) == is_valid_butterfly(self)
+
   if @loops.is_empty() { return :no_loops }
 
   var names = Set<Text>()
-  for Loop { name, controls } in @loops {
+  for index, Loop { name, controls } in @loops {
+    // `names` holds the names so far, and none of them has come twice.
+    invariant @loops[..index].all_distinct(earlier => earlier.name)
+      and every i in 0..index { names.has(@loops[i].name) }
+      and every seen in names {
+        any i in 0..index { @loops[i].name == seen }
+      }
+
     if names.has(name) { return :duplicate_loop(name) }
     if controls.is_empty() { return :empty_loop(name) }
 
