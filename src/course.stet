@@ -166,8 +166,20 @@ pub fn Course.route(self, loop_orders: [List<Text>]) -> Route fails OrderError {
   Route(visits)
 }
 
+// An order names each of the butterfly's loops once, and nothing else.
+pub spec fn is_valid_order(butterfly: Butterfly, order: [Text]) -> Bool {
+  order.all_distinct(name => name)
+    and every name in order {
+      any each_loop in butterfly.loops { each_loop.name == name }
+    }
+    and every each_loop in butterfly.loops { order.has(each_loop.name) }
+}
+
 // `index` says which butterfly this is, for an error.
 fn Butterfly.loops_in_order(self, order: [Text], index: Size) -> List<Loop> {
+  // A valid order is never refused.
+  claim succeeds == is_valid_order(self, order)
+
   // The runner gets this butterfly's own loops, in exactly the assigned order.
   claim if succeeds {
     result.size == order.size
@@ -185,7 +197,9 @@ fn Butterfly.loops_in_order(self, order: [Text], index: Size) -> List<Loop> {
     // `assigned` holds the names so far, and none of them has come twice.
     invariant order[..position].all_distinct(earlier => earlier)
       and every i in 0..position { assigned.has(order[i]) }
-      and every earlier in assigned { order.has(earlier) }
+      and every earlier in assigned {
+        any i in 0..position { order[i] == earlier }
+      }
 
     if assigned.has(name) { fail OrderError.repeated_loop(index, name) }
     ordered.push(by_name.get(name) else fail OrderError.unknown_loop(index, name))
