@@ -63,13 +63,48 @@ pub spec fn satisfies(visits: [Visit], punches: [Control], chosen: [Size]) -> Bo
     }
 }
 
+// Whether the punch at `at` can serve the visit at `index`, given the choices for earlier visits.
+pub spec fn can_serve(
+  visits: [Visit],
+  punches: [Control],
+  chosen: [Size],
+  index: Int,
+  at: Int,
+) -> Bool {
+  0 <= index < visits.size
+    and index <= chosen.size
+    and 0 <= at < punches.size
+    and punches[at] == visits[index].control
+    and every i in 0..index {
+      chosen[i] != at and (chosen[i] < at or in_one_group(visits[i], visits[index]))
+    }
+}
+
+// No visit could have had an earlier punch than it was given.
+pub spec fn are_earliest(visits: [Visit], punches: [Control], chosen: [Size]) -> Bool {
+  every index in 0..chosen.size {
+    every at in 0..chosen[index] { not can_serve(visits, punches, chosen, index, at) }
+  }
+}
+
+// There's no next visit, or no punch can serve it.
+pub spec fn is_stuck(visits: [Visit], punches: [Control], chosen: [Size]) -> Bool {
+  every at in 0..punches.size { not can_serve(visits, punches, chosen, chosen.size, at) }
+}
+
 // Judges a run. `punches` has the control of each punch, in the order that they were made.
 pub fn Route.check(self, punches: [Control]) -> Ruling {
   spec met = result.matches()
+  spec shown = met.map(each_match => each_match.punch)
 
   // The matches are for the first visits of the route, and they keep the rules.
   claim met.size <= @visits.size and every i in 0..met.size { met[i].visit == @visits[i] }
-  claim satisfies(@visits, punches, met.map(each_match => each_match.punch))
+  claim satisfies(@visits, punches, shown)
+
+  // Each visit gets the earliest punch that can serve it. If one is missing, each punch at its
+  // control has already counted, or precedes the punch for a visit that has to come first.
+  claim are_earliest(@visits, punches, shown)
+  claim is_stuck(@visits, punches, shown)
 
   // No other way of reading the punches gets further along the route.
   claim every other: List<Size> {

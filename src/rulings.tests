@@ -94,6 +94,22 @@ fn appears_in(order: [Control], punches: [Control]) -> Bool {
   found == order.size
 }
 
+// Gives each visit the first punch at its control that's free, and that follows the last step.
+fn earliest_punches(steps: [List<Control>], punches: [Control]) -> List<Int> {
+  var taken = List<Int>()
+  for step in steps {
+    previous = taken.max() else -1
+    for control in step {
+      candidates = List
+        .filled_by(punches.size, at => at)
+        .filter(at => at > previous and punches[at] == control and not taken.has(at))
+      taken.push(candidates.min() else return taken)
+    }
+  }
+
+  taken
+}
+
 fn expect_ruling_like_model(race: Race, punches: [Control]) {
   steps = steps_of(race)
   listed = steps.flat_map(step => step)
@@ -111,6 +127,7 @@ fn expect_ruling_like_model(race: Race, punches: [Control]) {
   // The punches that are shown are all different, and make up a valid order.
   shown = Set.of(ruling.matches().map(found => found.punch)).keys().sorted()
   expect valid_orders(steps, met).has(shown.map(index => punches[index]))
+  expect ruling.matches().map(found => Int(found.punch)) == earliest_punches(steps, punches)
 }
 
 // Returns the punches of a valid run, with some stray and repeated ones among them.

@@ -2,35 +2,6 @@
 
 part of route
 
-// Whether the punch at `at` can serve the visit at `index`, given the choices for earlier visits.
-spec fn can_serve(
-  visits: [Visit],
-  punches: [Control],
-  chosen: [Size],
-  index: Int,
-  at: Int,
-) -> Bool {
-  0 <= index < visits.size
-    and index <= chosen.size
-    and 0 <= at < punches.size
-    and punches[at] == visits[index].control
-    and every i in 0..index {
-      chosen[i] != at and (chosen[i] < at or in_one_group(visits[i], visits[index]))
-    }
-}
-
-// No visit could have had an earlier punch than it was given.
-spec fn are_earliest(visits: [Visit], punches: [Control], chosen: [Size]) -> Bool {
-  every index in 0..chosen.size {
-    every at in 0..chosen[index] { not can_serve(visits, punches, chosen, index, at) }
-  }
-}
-
-// There's no next visit, or no punch can serve it.
-spec fn is_stuck(visits: [Visit], punches: [Control], chosen: [Size]) -> Bool {
-  every at in 0..punches.size { not can_serve(visits, punches, chosen, chosen.size, at) }
-}
-
 proof fn earliest_extends(visits: [Visit], punches: [Control], chosen: [Size], punch: Size) {
   require satisfies(visits, punches, chosen), are_earliest(visits, punches, chosen)
   require can_serve(visits, punches, chosen, chosen.size, punch)
