@@ -1,5 +1,7 @@
 // Describes a course, and works out the visits that it asks of a runner.
 
+part spec/course
+
 import ./route { Control, Route, Visit }
 
 // One part of a course. A runner has to finish each section before starting the next.
@@ -145,18 +147,59 @@ fn Butterfly.flaw(self) -> Flaw? {
 // Lists the visits that a runner has to make. `loop_orders` has one entry for each butterfly, in
 // the course's order, which names all of its loops in the order assigned to this runner.
 pub fn Course.route(self, loop_orders: [List<Text>]) -> Route fails OrderError {
+  // A runner with valid loop orders always gets a route, and nobody else does.
+  claim succeeds == are_valid_orders(@sections, loop_orders)
+
+  // It has every section's visits in turn, with each butterfly's loops in the order given for it.
+  claim if succeeds {
+    result.visits == required_visits(@sections, loop_orders, @sections.size)
+  }
+
+  // Two visits may change places only if the course lists them in one free-order group.
+  claim if succeeds {
+    every visit in result.visits {
+      visit.section < @sections.size
+        and (visit.role is :free_order) == (@sections[visit.section] is :any_order(_))
+    }
+  }
+
+  claim never panics
+  claim terminates
+
   butterflies = @sections.count(section => section is :butterfly(_))
   if loop_orders.size != butterflies { fail OrderError.wrong_count(butterflies, loop_orders.size) }
 
   var visits = List<Visit>(), butterfly_index: Size = 0
   for index, section in @sections {
     invariant route.groups_are_unbroken(visits) and every visit in visits { visit.section < index }
+    invariant every visit in visits {
+      (visit.role is :free_order) == (@sections[visit.section] is :any_order(_))
+    }
+
+    invariant butterfly_index == butterflies_before(@sections, index)
+    invariant visits == required_visits(@sections, loop_orders, index)
+    invariant every i in 0..index {
+      if @sections[i] is :butterfly(butterfly) {
+        is_valid_order(butterfly, loop_orders.get(butterflies_before(@sections, i)) else [])
+      }
+    }
 
     match section {
       :sequence(controls) => visits += visits_to(controls, index, :fixed_order)
       :any_order(controls) => visits += visits_to(controls, index, :free_order)
       :butterfly(butterfly) => {
         loops = butterfly.loops_in_order(loop_orders[butterfly_index], butterfly_index)
+
+        // No two loops share a name, so these are the ones that the order's names stand for.
+        spec order = loop_orders[butterfly_index]
+        prove every i in 0..loops.size { loop_controls(butterfly, order[i]) == loops[i].controls }
+        proof flat_map_same(
+          loops,
+          each_loop => loop_visits(butterfly.center, each_loop.name, each_loop.controls, index),
+          order,
+          name => loop_visits(butterfly.center, name, loop_controls(butterfly, name), index),
+        )
+
         visits += butterfly_visits(butterfly.center, loops, index)
         butterfly_index += 1
       }
@@ -164,15 +207,6 @@ pub fn Course.route(self, loop_orders: [List<Text>]) -> Route fails OrderError {
   }
 
   Route(visits)
-}
-
-// An order names each of the butterfly's loops once, and nothing else.
-pub spec fn is_valid_order(butterfly: Butterfly, order: [Text]) -> Bool {
-  order.all_distinct(name => name)
-    and every name in order {
-      any each_loop in butterfly.loops { each_loop.name == name }
-    }
-    and every each_loop in butterfly.loops { order.has(each_loop.name) }
 }
 
 // `index` says which butterfly this is, for an error.
@@ -217,6 +251,12 @@ fn butterfly_visits(center: Control, loops: [Loop], section: Size) -> List<Visit
   // The center comes first, and again after every loop.
   claim result.map(visit => visit.control)
     == [center] + loops.flat_map(each_loop => each_loop.controls + [center])
+
+  // Each visit says which loop it belongs to.
+  claim result
+    == [Visit { control: center, section, role: :center_arrival }] + loops.flat_map(
+      each_loop => loop_visits(center, each_loop.name, each_loop.controls, section)
+    )
 
   // None of these visits may be made out of order.
   claim every visit in result { visit.section == section and visit.role is not :free_order }
