@@ -1,0 +1,316 @@
+// Why a route's visits can each be given a punch exactly when the punches complete the course.
+
+part of rules
+
+// The index of a punch for each visit.
+spec data Reading { chosen: List<Size> }
+
+spec fn meets_all(visits: [Visit], punches: [Control], chosen: [Size]) -> Bool {
+  chosen.size == visits.size and route.satisfies(visits, punches, chosen)
+}
+
+spec fn can_be_met(visits: [Visit], punches: [Control]) -> Bool {
+  opaque
+  any reading: Reading { meets_all(visits, punches, reading.chosen) }
+}
+
+proof fn is_met_by(visits: [Visit], punches: [Control], reading: Reading) {
+  require meets_all(visits, punches, reading.chosen)
+  claim can_be_met(visits, punches)
+}
+
+proof fn accepted_if_it_can_be_met(assigned: route.Route, punches: [Control]) {
+  claim (assigned.check(punches) is :accepted(_)) == can_be_met(assigned.visits, punches)
+
+  ruling = assigned.check(punches)
+  if ruling is :accepted(matches) {
+    is_met_by(assigned.visits, punches, Reading { chosen: matches.map(met => met.punch) })
+  } else {
+    prove every reading: Reading { not meets_all(assigned.visits, punches, reading.chosen) }
+  }
+}
+
+// Takes the sections off the end one at a time, and cuts the punches where each one begins.
+proof fn course_can_be_met(
+  sections: [Section],
+  loop_orders: [List<Text>],
+  count: Size,
+  punches: [Control],
+) {
+  require count <= sections.size, punches.size <= Size.max_items()
+  claim can_be_met(course.required_visits(sections, loop_orders, count), punches)
+    == completes_sections(sections, loop_orders, count, punches)
+  decreases count
+
+  if count == 0 {
+    is_met_by([], punches, Reading { chosen: [] })
+  } else {
+    last = count - 1
+    order = loop_orders.get(course.butterflies_before(sections, last)) else []
+    first = course.required_visits(sections, loop_orders, last)
+    second = course.section_visits(sections[last], last, order)
+    visits_are_in_their_sections(sections, loop_orders, last)
+    section_owns_its_visits(sections[last], last, order)
+    can_be_met_in_turn(first, second, punches)
+    prove every cut in 0..=punches.size {
+      can_be_met(first, punches[..cut])
+          == completes_sections(sections, loop_orders, last, punches[..cut])
+        and can_be_met(second, punches[cut..])
+          == completes_section(sections[last], order, punches[cut..])
+    } by {
+      course_can_be_met(sections, loop_orders, last, punches[..cut])
+      section_can_be_met(sections[last], last, order, punches[cut..])
+    }
+  }
+}
+
+proof fn section_owns_its_visits(section: Section, index: Size, order: [Text]) {
+  claim every visit in course.section_visits(section, index, order) {
+    visit.section == index and (visit.role is :free_order) == (section is :any_order(_))
+  }
+}
+
+proof fn visits_are_in_their_sections(sections: [Section], loop_orders: [List<Text>], count: Size) {
+  claim every visit in course.required_visits(sections, loop_orders, count) {
+    visit.section < count
+  }
+
+  decreases count
+
+  if 0 < count <= sections.size {
+    last = count - 1
+    order = loop_orders.get(course.butterflies_before(sections, last)) else []
+    visits_are_in_their_sections(sections, loop_orders, last)
+    section_owns_its_visits(sections[last], last, order)
+  }
+}
+
+proof fn section_can_be_met(section: Section, index: Size, order: [Text], punches: [Control]) {
+  require punches.size <= Size.max_items()
+  claim can_be_met(course.section_visits(section, index, order), punches)
+    == completes_section(section, order, punches)
+
+  visits = course.section_visits(section, index, order)
+  section_owns_its_visits(section, index, order)
+  match section {
+    :sequence(controls) => fixed_order_can_be_met(visits, controls, punches)
+    :any_order(controls) => group_can_be_met(visits, controls, punches)
+    :butterfly(butterfly) => {
+      butterfly_visits_follow_path(butterfly, index, order)
+      fixed_order_can_be_met(visits, butterfly_path(butterfly, order), punches)
+    }
+  }
+}
+
+proof fn butterfly_visits_follow_path(butterfly: Butterfly, index: Size, order: [Text]) {
+  claim course.section_visits(:butterfly(butterfly), index, order).map(visit => visit.control)
+    == butterfly_path(butterfly, order)
+}
+
+// Two lists of visits that share no group are met by two stretches of the punches.
+proof fn can_be_met_in_turn(first: [Visit], second: [Visit], punches: [Control]) {
+  require punches.size <= Size.max_items()
+  require every a in first {
+    every b in second { not route.in_one_group(a, b) }
+  }
+
+  claim can_be_met(first + second, punches) == any cut in 0..=punches.size {
+    can_be_met(first, punches[..cut]) and can_be_met(second, punches[cut..])
+  }
+
+  prove every reading: Reading {
+    if meets_all(first + second, punches, reading.chosen) {
+      any cut in 0..=punches.size {
+        can_be_met(first, punches[..cut]) and can_be_met(second, punches[cut..])
+      }
+    }
+  } by {
+    reading_splits(first, second, punches, reading.chosen)
+  }
+
+  prove every cut in 0..=punches.size {
+    if can_be_met(first, punches[..cut]) and can_be_met(second, punches[cut..]) {
+      can_be_met(first + second, punches)
+    }
+  } by {
+    prove every a: Reading {
+      every b: Reading {
+        if meets_all(first, punches[..cut], a.chosen)
+            and meets_all(second, punches[cut..], b.chosen) {
+          can_be_met(first + second, punches)
+        }
+      }
+    } by {
+      readings_join(first, second, punches, cut, a.chosen, b.chosen)
+    }
+  }
+}
+
+// The cut comes just after the latest punch for the first list.
+proof fn reading_splits(first: [Visit], second: [Visit], punches: [Control], chosen: [Size]) {
+  require every a in first {
+    every b in second { not route.in_one_group(a, b) }
+  }
+
+  require meets_all(first + second, punches, chosen)
+  claim any cut in 0..=punches.size {
+    can_be_met(first, punches[..cut]) and can_be_met(second, punches[cut..])
+  }
+
+  early = chosen[..first.size]
+  late = chosen[first.size..]
+  cut = just_past(early)
+  prove cut <= punches.size
+  prove every at in late { at >= cut }
+  is_met_by(first, punches[..cut], Reading { chosen: early })
+  is_met_by(second, punches[cut..], Reading { chosen: late.map(at => Size.of(at - cut) else 0) })
+}
+
+spec fn just_past(chosen: [Size]) -> Int {
+  claim result >= 0 and every at in chosen { at < result }
+  claim result == 0 or any at in chosen { at == result - 1 }
+
+  last = chosen.last() else return 0
+  max(just_past(chosen[..chosen.size - 1]), last + 1)
+}
+
+proof fn readings_join(
+  first: [Visit],
+  second: [Visit],
+  punches: [Control],
+  cut: Int,
+  early: [Size],
+  late: [Size],
+) {
+  require 0 <= cut <= punches.size <= Size.max_items()
+  require meets_all(first, punches[..cut], early), meets_all(second, punches[cut..], late)
+  claim can_be_met(first + second, punches)
+
+  is_met_by(first + second, punches, Reading {
+    chosen: early + late.map(at => Size.of(at + cut) else 0),
+  })
+}
+
+proof fn fixed_order_can_be_met(visits: [Visit], controls: [Control], punches: [Control]) {
+  require punches.size <= Size.max_items()
+  require visits.map(visit => visit.control) == controls,
+    every visit in visits { visit.role is not :free_order }
+  claim can_be_met(visits, punches) == punched_in_order(controls, punches)
+  decreases visits.size
+
+  if visits.is_empty() {
+    is_met_by(visits, punches, Reading { chosen: [] })
+  } else {
+    last = visits.size - 1
+    prove every at in 0..punches.size {
+      can_be_met(visits[..last], punches[..at]) == punched_in_order(controls[..last], punches[..at])
+    } by {
+      fixed_order_can_be_met(visits[..last], controls[..last], punches[..at])
+    }
+
+    prove every reading: Reading {
+      if meets_all(visits, punches, reading.chosen) { punched_in_order(controls, punches) }
+    } by {
+      is_met_by(visits[..last], punches[..reading.chosen[last]], Reading {
+        chosen: reading.chosen[..last],
+      })
+    }
+
+    prove every at in 0..punches.size {
+      if punches[at] == controls[last] and can_be_met(visits[..last], punches[..at]) {
+        can_be_met(visits, punches)
+      }
+    } by {
+      prove every reading: Reading {
+        if meets_all(visits[..last], punches[..at], reading.chosen) { can_be_met(visits, punches) }
+      } by {
+        is_met_by(visits, punches, Reading { chosen: reading.chosen + [at] })
+      }
+    }
+  }
+}
+
+// Takes away the group's last visit, along with one punch at its control.
+proof fn group_can_be_met(visits: [Visit], controls: [Control], punches: [Control]) {
+  require punches.size <= Size.max_items()
+  require visits.map(visit => visit.control) == controls
+  require every a in visits {
+    every b in visits { route.in_one_group(a, b) }
+  }
+
+  claim can_be_met(visits, punches) == punched_in_any_order(controls, punches)
+  decreases visits.size
+
+  if visits.is_empty() {
+    is_met_by(visits, punches, Reading { chosen: [] })
+  } else {
+    last = visits.size - 1
+    prove every at in 0..punches.size {
+      if punches[at] == controls[last] {
+        can_be_met(visits[..last], punches.without(at)) == punched_in_any_order(controls, punches)
+      }
+    } by {
+      group_can_be_met(visits[..last], controls[..last], punches.without(at))
+      counts_drop_together(controls, punches, at)
+    }
+
+    prove every reading: Reading {
+      if meets_all(visits, punches, reading.chosen) { punched_in_any_order(controls, punches) }
+    } by {
+      reading_shrinks(visits, punches, reading.chosen)
+    }
+
+    if punched_in_any_order(controls, punches) {
+      count_of_positive(controls, controls[last])
+      count_of_positive(punches, controls[last])
+      at = punches.find_where(punch => punch == controls[last]) else return
+      prove can_be_met(visits[..last], punches.without(at))
+      prove every reading: Reading {
+        if meets_all(visits[..last], punches.without(at), reading.chosen) {
+          can_be_met(visits, punches)
+        }
+      } by {
+        reading_grows(visits, punches, reading.chosen, at)
+      }
+    }
+  }
+}
+
+proof fn counts_drop_together(controls: [Control], punches: [Control], at: Int) {
+  require controls.size > 0, 0 <= at < punches.size, punches[at] == controls[controls.size - 1]
+  claim punched_in_any_order(controls[..controls.size - 1], punches.without(at))
+    == punched_in_any_order(controls, punches)
+
+  rest = controls[..controls.size - 1]
+  prove every control in controls {
+    punches.count_of(control) - punches.without(at).count_of(control)
+      == controls.count_of(control) - rest.count_of(control)
+  }
+
+  prove every control in controls { rest.has(control) or rest.count_of(control) == 0 } by {
+    count_of_positive(rest, control)
+  }
+}
+
+proof fn reading_shrinks(visits: [Visit], punches: [Control], chosen: [Size]) {
+  require visits.size > 0, meets_all(visits, punches, chosen)
+  claim can_be_met(visits[..visits.size - 1], punches.without(chosen[visits.size - 1]))
+
+  last = visits.size - 1
+  moved = chosen[..last].map(at => if at > chosen[last] { Size.of(at - 1) else 0 } else { at })
+  is_met_by(visits[..last], punches.without(chosen[last]), Reading { chosen: moved })
+}
+
+proof fn reading_grows(visits: [Visit], punches: [Control], chosen: [Size], punch: Size) {
+  require visits.size > 0, punch < punches.size <= Size.max_items()
+  require every a in visits {
+    every b in visits { route.in_one_group(a, b) }
+  }
+
+  require punches[punch] == visits[visits.size - 1].control
+  require meets_all(visits[..visits.size - 1], punches.without(punch), chosen)
+  claim can_be_met(visits, punches)
+
+  moved = chosen.map(at => if at >= punch { Size.of(at + 1) else 0 } else { at })
+  is_met_by(visits, punches, Reading { chosen: moved + [punch] })
+}

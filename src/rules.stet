@@ -1,0 +1,73 @@
+// The rules of the sport for a whole course, and the claim that rulings follow them. They're
+// written from the spec, and don't mention routes, visits or how punches are chosen.
+
+part proofs/rules
+
+import ./course { Butterfly, Course, Section }
+import ./route { Control, Visit }
+
+// A run is accepted exactly when the runner made the course's visits in a valid order.
+pub proof fn accepts_exactly_the_valid_runs(
+  race_course: Course,
+  loop_orders: [List<Text>],
+  punches: [Control],
+) {
+  spec sections = race_course.sections
+
+  require course.are_valid_orders(sections, loop_orders)
+
+  claim (race_course.route(loop_orders).check(punches) is :accepted(_))
+    == completes_sections(sections, loop_orders, sections.size, punches)
+
+  course_can_be_met(sections, loop_orders, sections.size, punches)
+  accepted_if_it_can_be_met(race_course.route(loop_orders), punches)
+}
+
+// Whether the punches complete the first `count` sections. They can then be cut into one stretch
+// for each section, so no punch counts for two sections, and no section starts early.
+pub spec fn completes_sections(
+  sections: [Section],
+  loop_orders: [List<Text>],
+  count: Size,
+  punches: [Control],
+) -> Bool {
+  decreases count
+
+  if count == 0 { return true }
+  last = count - 1
+  section = sections.get(last) else return false
+  order = loop_orders.get(course.butterflies_before(sections, last)) else []
+  any cut in 0..=punches.size {
+    completes_sections(sections, loop_orders, last, punches[..cut])
+      and completes_section(section, order, punches[cut..])
+  }
+}
+
+pub spec fn completes_section(section: Section, order: [Text], punches: [Control]) -> Bool {
+  match section {
+    :sequence(controls) => punched_in_order(controls, punches)
+    :any_order(controls) => punched_in_any_order(controls, punches)
+    :butterfly(butterfly) => punched_in_order(butterfly_path(butterfly, order), punches)
+  }
+}
+
+// The center, and then each loop in the assigned order, with the center again after it.
+pub spec fn butterfly_path(butterfly: Butterfly, order: [Text]) -> [Control] {
+  [butterfly.center]
+    + order.flat_map(name => course.loop_controls(butterfly, name) + [butterfly.center])
+}
+
+// The last control was punched, and the others were punched in order before that.
+pub spec fn punched_in_order(controls: [Control], punches: [Control]) -> Bool {
+  decreases controls.size
+
+  last = controls.last() else return true
+  any at in 0..punches.size {
+    punches[at] == last and punched_in_order(controls[..controls.size - 1], punches[..at])
+  }
+}
+
+// Each control was punched at least as often as it's listed.
+pub spec fn punched_in_any_order(controls: [Control], punches: [Control]) -> Bool {
+  every control in controls { punches.count_of(control) >= controls.count_of(control) }
+}
