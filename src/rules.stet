@@ -4,7 +4,7 @@
 part proofs/rules
 
 import ./course { Butterfly, Course, Section }
-import ./route { Control, Visit }
+import ./route { Control, Route, Visit }
 
 // A run is accepted exactly when the runner made the course's visits in a valid order.
 pub proof fn accepts_exactly_the_valid_runs(
@@ -21,6 +21,79 @@ pub proof fn accepts_exactly_the_valid_runs(
 
   course_can_be_met(sections, loop_orders, sections.size, punches)
   accepted_if_it_can_be_met(race_course.route(loop_orders), punches)
+}
+
+// A rejection never blames a section that the runner completed, or skips one that they didn't.
+pub proof fn rejects_at_the_first_incomplete_section(
+  race_course: Course,
+  loop_orders: [List<Text>],
+  punches: [Control],
+) {
+  spec sections = race_course.sections
+
+  require course.are_valid_orders(sections, loop_orders)
+
+  claim if race_course.route(loop_orders).check(punches) is :rejected(_, missing) {
+    missing.section < sections.size
+      and completes_sections(sections, loop_orders, missing.section, punches)
+      and not completes_sections(sections, loop_orders, missing.section + 1, punches)
+  }
+
+  assigned = race_course.route(loop_orders)
+  if assigned.check(punches) is :rejected(matches, missing) {
+    sections_met_by_ruling(sections, loop_orders, assigned, missing.section, punches)
+    sections_met_by_ruling(sections, loop_orders, assigned, missing.section + 1, punches)
+    prove assigned.visits[matches.size] == missing
+  }
+}
+
+// One more punch, at any control and at any point of the run, never disqualifies anyone.
+pub proof fn stray_punch_does_no_harm(
+  assigned: Route,
+  punches: [Control],
+  with_stray: [Control],
+  stray: Size,
+) {
+  require stray < with_stray.size, with_stray.without(stray) == punches
+  claim if assigned.check(punches) is :accepted(_) { assigned.check(with_stray) is :accepted(_) }
+
+  if assigned.check(punches) is :accepted(matches) {
+    chosen = matches.map(met => met.punch)
+    moved = chosen.map(at => if at >= stray { Size.of(at + 1) else 0 } else { at })
+    is_met_by(assigned.visits, with_stray, Reading { chosen: moved })
+    accepted_if_it_can_be_met(assigned, with_stray)
+  }
+}
+
+// Whatever the loop orders are, nobody is accepted who left out a control, or who has too few
+// punches at a center.
+pub proof fn nothing_can_be_left_out(
+  race_course: Course,
+  loop_orders: [List<Text>],
+  punches: [Control],
+) {
+  claim if race_course.route(loop_orders) returns assigned {
+    if assigned.check(punches) is :accepted(_) {
+      every section in race_course.sections { has_punches_for(section, punches) }
+    }
+  }
+
+  if course.are_valid_orders(race_course.sections, loop_orders) {
+    accepts_exactly_the_valid_runs(race_course, loop_orders, punches)
+    completed_sections_have_punches(
+      race_course.sections, loop_orders, race_course.sections.size, punches,
+    )
+  }
+}
+
+pub spec fn has_punches_for(section: Section, punches: [Control]) -> Bool {
+  match section {
+    :sequence(controls) | :any_order(controls) => every control in controls { punches.has(control) }
+    :butterfly(Butterfly { center, loops }) => punches.count_of(center) > loops.size
+      and every each_loop in loops {
+        every control in each_loop.controls { punches.has(control) }
+      }
+  }
 }
 
 // Whether the punches complete the first `count` sections. They can then be cut into one stretch

@@ -19,7 +19,7 @@ proof fn is_met_by(visits: [Visit], punches: [Control], reading: Reading) {
   claim can_be_met(visits, punches)
 }
 
-proof fn accepted_if_it_can_be_met(assigned: route.Route, punches: [Control]) {
+proof fn accepted_if_it_can_be_met(assigned: Route, punches: [Control]) {
   claim (assigned.check(punches) is :accepted(_)) == can_be_met(assigned.visits, punches)
 
   ruling = assigned.check(punches)
@@ -313,4 +313,157 @@ proof fn reading_grows(visits: [Visit], punches: [Control], chosen: [Size], punc
 
   moved = chosen.map(at => if at >= punch { Size.of(at + 1) else 0 } else { at })
   is_met_by(visits, punches, Reading { chosen: moved + [punch] })
+}
+
+// The first `count` sections are complete exactly when the ruling gets past all their visits.
+proof fn sections_met_by_ruling(
+  sections: [Section],
+  loop_orders: [List<Text>],
+  assigned: Route,
+  count: Size,
+  punches: [Control],
+) {
+  require count <= sections.size,
+    assigned.visits == course.required_visits(sections, loop_orders, sections.size)
+  claim if assigned.check(punches) is :rejected(_, missing) {
+    completes_sections(sections, loop_orders, count, punches) == (count <= missing.section)
+  }
+
+  opening = course.required_visits(sections, loop_orders, count)
+  course_can_be_met(sections, loop_orders, count, punches)
+  visits_are_in_their_sections(sections, loop_orders, count)
+  earlier_sections_come_first(sections, loop_orders, count, sections.size)
+  if assigned.check(punches) is :rejected(matches, missing) {
+    prove (opening.size <= matches.size) == (count <= missing.section)
+    if opening.size <= matches.size {
+      is_met_by(opening, punches, Reading { chosen: matches.map(met => met.punch)[..opening.size] })
+    } else {
+      prove every reading: Reading { not meets_all(opening, punches, reading.chosen) } by {
+        if meets_all(opening, punches, reading.chosen) {
+          prove route.satisfies(assigned.visits, punches, reading.chosen)
+        }
+      }
+    }
+  }
+}
+
+proof fn earlier_sections_come_first(
+  sections: [Section],
+  loop_orders: [List<Text>],
+  count: Size,
+  total: Size,
+) {
+  spec opening = course.required_visits(sections, loop_orders, count)
+  spec all = course.required_visits(sections, loop_orders, total)
+
+  require count <= total <= sections.size
+
+  claim opening.is_prefix_of(all) and every i in opening.size..all.size { all[i].section >= count }
+
+  decreases total
+
+  if count < total {
+    last = total - 1
+    order = loop_orders.get(course.butterflies_before(sections, last)) else []
+    earlier_sections_come_first(sections, loop_orders, count, last)
+    section_owns_its_visits(sections[last], last, order)
+  }
+}
+
+proof fn completed_sections_have_punches(
+  sections: [Section],
+  loop_orders: [List<Text>],
+  count: Size,
+  punches: [Control],
+) {
+  require count <= sections.size
+  require course.is_valid_course(sections), course.are_valid_orders(sections, loop_orders)
+  claim if completes_sections(sections, loop_orders, count, punches) {
+    every i in 0..count { has_punches_for(sections[i], punches) }
+  }
+
+  decreases count
+
+  if count > 0 {
+    last = count - 1
+    order = loop_orders.get(course.butterflies_before(sections, last)) else []
+    prove every cut in 0..=punches.size {
+      if completes_sections(sections, loop_orders, last, punches[..cut])
+          and completes_section(sections[last], order, punches[cut..]) {
+        every i in 0..count { has_punches_for(sections[i], punches) }
+      }
+    } by {
+      completed_sections_have_punches(sections, loop_orders, last, punches[..cut])
+      completed_section_has_punches(sections[last], order, punches[cut..])
+      prove every i in 0..count { has_punches_for(sections[i], punches) } by {
+        stretch_has_punches(sections[i], punches, cut)
+      }
+    }
+  }
+}
+
+proof fn stretch_has_punches(section: Section, punches: [Control], cut: Int) {
+  require 0 <= cut <= punches.size
+  require has_punches_for(section, punches[..cut]) or has_punches_for(section, punches[cut..])
+  claim has_punches_for(section, punches)
+}
+
+proof fn completed_section_has_punches(section: Section, order: [Text], punches: [Control]) {
+  require course.is_valid_section(section), completes_section(section, order, punches)
+  require if section is :butterfly(butterfly) { course.is_valid_order(butterfly, order) }
+  claim has_punches_for(section, punches)
+
+  match section {
+    :sequence(controls) => prove every control in controls { punches.has(control) } by {
+      in_order_has_counts(controls, punches, control)
+    }
+    :any_order(_) => {}
+    :butterfly(butterfly) => {
+      path = butterfly_path(butterfly, order)
+      path_covers_butterfly(butterfly, order)
+      in_order_has_counts(path, punches, butterfly.center)
+      prove every control in path { punches.has(control) } by {
+        in_order_has_counts(path, punches, control)
+      }
+    }
+  }
+}
+
+proof fn in_order_has_counts(controls: [Control], punches: [Control], control: Control) {
+  claim if punched_in_order(controls, punches) {
+    punches.count_of(control) >= controls.count_of(control)
+  }
+
+  decreases controls.size
+
+  if controls.last() is some(last) {
+    rest = controls[..controls.size - 1]
+    prove every at in 0..punches.size {
+      if punches[at] == last and punched_in_order(rest, punches[..at]) {
+        punches.count_of(control) >= controls.count_of(control)
+      }
+    } by {
+      in_order_has_counts(rest, punches[..at], control)
+    }
+  }
+}
+
+proof fn path_covers_butterfly(butterfly: Butterfly, order: [Text]) {
+  require course.is_valid_butterfly(butterfly), course.is_valid_order(butterfly, order)
+  claim has_punches_for(:butterfly(butterfly), butterfly_path(butterfly, order))
+
+  pigeonhole(butterfly.loops, each_loop => each_loop.name, order)
+  path_has_centers(butterfly, order)
+  prove every each_loop in butterfly.loops {
+    course.loop_controls(butterfly, each_loop.name) == each_loop.controls
+  }
+}
+
+proof fn path_has_centers(butterfly: Butterfly, order: [Text]) {
+  claim butterfly_path(butterfly, order).count_of(butterfly.center) > order.size
+  claim every name in order {
+    every control in course.loop_controls(butterfly, name) {
+      butterfly_path(butterfly, order).has(control)
+    }
+  }
 }
