@@ -19,8 +19,9 @@ pub proof fn accepts_exactly_the_valid_runs(
   claim (race_course.route(loop_orders).check(punches) is :accepted(_))
     == completes_sections(sections, loop_orders, sections.size, punches)
 
-  course_can_be_met(sections, loop_orders, sections.size, punches)
+  // Both sides hold exactly when each of the route's visits can be given a punch.
   accepted_if_it_can_be_met(race_course.route(loop_orders), punches)
+  course_can_be_met(sections, loop_orders, sections.size, punches)
 }
 
 // A rejection never blames a section that the runner completed, or skips one that they didn't.
@@ -40,10 +41,11 @@ pub proof fn rejects_at_the_first_incomplete_section(
   }
 
   assigned = race_course.route(loop_orders)
-  if assigned.check(punches) is :rejected(matches, missing) {
+  if assigned.check(punches) is :rejected(_, missing) {
     sections_met_by_ruling(sections, loop_orders, assigned, missing.section, punches)
+
+    // The ruling stops inside the missing visit's section, so that one isn't complete.
     sections_met_by_ruling(sections, loop_orders, assigned, missing.section + 1, punches)
-    prove assigned.visits[matches.size] == missing
   }
 }
 

@@ -21,13 +21,6 @@ proof fn is_met_by(visits: [Visit], punches: [Control], reading: Reading) {
 
 proof fn accepted_if_it_can_be_met(assigned: Route, punches: [Control]) {
   claim (assigned.check(punches) is :accepted(_)) == can_be_met(assigned.visits, punches)
-
-  ruling = assigned.check(punches)
-  if ruling is :accepted(matches) {
-    is_met_by(assigned.visits, punches, Reading { chosen: matches.map(met => met.punch) })
-  } else {
-    prove every reading: Reading { not meets_all(assigned.visits, punches, reading.chosen) }
-  }
 }
 
 // Takes the sections off the end one at a time, and cuts the punches where each one begins.
@@ -79,9 +72,7 @@ proof fn visits_are_in_their_sections(sections: [Section], loop_orders: [List<Te
 
   if 0 < count <= sections.size {
     last = count - 1
-    order = loop_orders.get(course.butterflies_before(sections, last)) else []
     visits_are_in_their_sections(sections, loop_orders, last)
-    section_owns_its_visits(sections[last], last, order)
   }
 }
 
@@ -91,11 +82,11 @@ proof fn section_can_be_met(section: Section, index: Size, order: [Text], punche
     == completes_section(section, order, punches)
 
   visits = course.section_visits(section, index, order)
-  section_owns_its_visits(section, index, order)
   match section {
     :sequence(controls) => fixed_order_can_be_met(visits, controls, punches)
     :any_order(controls) => group_can_be_met(visits, controls, punches)
     :butterfly(butterfly) => {
+      // A butterfly is one long sequence.
       butterfly_visits_follow_path(butterfly, index, order)
       fixed_order_can_be_met(visits, butterfly_path(butterfly, order), punches)
     }
@@ -286,10 +277,6 @@ proof fn counts_drop_together(controls: [Control], punches: [Control], at: Int) 
     punches.count_of(control) - punches.without(at).count_of(control)
       == controls.count_of(control) - rest.count_of(control)
   }
-
-  prove every control in controls { rest.has(control) or rest.count_of(control) == 0 } by {
-    count_of_positive(rest, control)
-  }
 }
 
 proof fn reading_shrinks(visits: [Visit], punches: [Control], chosen: [Size]) {
@@ -421,6 +408,8 @@ proof fn completed_section_has_punches(section: Section, order: [Text], punches:
     :butterfly(butterfly) => {
       path = butterfly_path(butterfly, order)
       path_covers_butterfly(butterfly, order)
+
+      // The punches have the center, and every other control, as often as the path does.
       in_order_has_counts(path, punches, butterfly.center)
       prove every control in path { punches.has(control) } by {
         in_order_has_counts(path, punches, control)
@@ -454,9 +443,6 @@ proof fn path_covers_butterfly(butterfly: Butterfly, order: [Text]) {
 
   pigeonhole(butterfly.loops, each_loop => each_loop.name, order)
   path_has_centers(butterfly, order)
-  prove every each_loop in butterfly.loops {
-    course.loop_controls(butterfly, each_loop.name) == each_loop.controls
-  }
 }
 
 proof fn path_has_centers(butterfly: Butterfly, order: [Text]) {
