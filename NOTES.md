@@ -33,3 +33,4 @@
 - A loop's controls are in fixed order. Its name is case-sensitive, and in a file is one word.
 - A run file with no `punches` line is a mistake. A blank card is a `punches` line with no codes.
 - Files are UTF-8, `#` starts a comment, and 031 is the same control as 31.
+- A line, and any comment on it, ends at LF, CR LF or a CR by itself.

@@ -82,8 +82,11 @@ type Line { number: Int, keyword: Str, values: List<Str> }
 
 // Leaves out comments and blank lines.
 fn lines_of(text: Str) -> List<Line> {
+  // A CR by itself ends a line too. Otherwise a comment would hide the rest of such a file.
+  all_lines = text.lines().flat_map(line => line.split('\r').list())
+
   var lines = List<Line>()
-  for index, line in text.lines() {
+  for index, line in all_lines {
     (content, _) = line.cut('#')
     words = content.words().list()
     keyword = words.first() else continue

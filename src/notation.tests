@@ -23,6 +23,14 @@ test "a course with every kind of section" {
   ]
 }
 
+test "a comment ends with its line, however lines are ended" {
+  end = each("\n", "\r\n", "\r")
+  expect read_course("sequence 31 # start{end}sequence 32{end}").sections
+    == [:sequence([31]), :sequence([32])]
+  expect read_run("punches 31 # start{end}punches 32{end}").punches == [31, 32]
+  expect read_run("# Ann{end}{end}punch 31") fails ReadError.at_line(3, :not_a_run_keyword("punch"))
+}
+
 fn course_error(text: Str) -> Text {
   _ = read_course(text) catch e { return e.text() }
   "no error"
