@@ -1,3 +1,7 @@
+import random
+import ./files { Words, course_lines, lay_out, one_of, run_lines }
+import ./races { random_controls, random_race }
+
 const sample_course = """
   # The long course
   sequence 31 32
@@ -80,4 +84,112 @@ test "a punch that can't be read is never skipped" {
   word = each("3l", "-31", "+31", "31.0", "9223372036854775808")
   expect read_run("punches 31 {word}") fails ReadError.at_line(1, :not_a_control(word))
   expect read_run("punches 31\n32 33") fails ReadError.at_line(2, :not_a_run_keyword("32"))
+}
+
+const varied_codes: List<Control> = [
+  0,
+  7,
+  31,
+  32,
+  100,
+  255,
+  256,
+  65_536,
+  4_294_967_327,
+  Int.max_value(),
+]
+
+test "a course is read back as it was written, in any layout" (seed: u64) {
+  var rng = random.new(seed)
+  race = random_race(edit rng, varied_codes, 8)
+  expect read_course(lay_out(edit rng, course_lines(race.sections)).text).sections == race.sections
+}
+
+test "a run is read back as it was written, in any layout" (seed: u64) {
+  var rng = random.new(seed)
+  loop_orders = random_race(edit rng, varied_codes, 8).loop_orders
+  punches = random_controls(edit rng, varied_codes, rng.below(60))
+  lines = run_lines(edit rng, loop_orders, punches)
+  expect read_run(lay_out(edit rng, lines).text) == Run { loop_orders, punches }
+}
+
+// Misspells one keyword or control, and returns the index of its line and the new word.
+fn misspell(edit rng: random.Rng, edit lines: List<Words>) -> (Int, Text) {
+  index = rng.below(lines.size)
+  edit words = lines[index]
+  var at = rng.below(words.size)
+  is_name = words[0] == "loops" or (words[0] == "loop" and at == 1)
+  if is_name { at = 0 }
+
+  mark = one_of(edit rng, ["x", ",", "-", "+", ".", "_", "\u{a0}"])
+  words[at] = if rng.below(2) == 0 { mark + words[at] } else { words[at] + mark }
+  (index, words[at])
+}
+
+test "a misspelled word anywhere in a course is reported with its line" (seed: u64) {
+  var rng = random.new(seed)
+  var lines = course_lines(random_race(edit rng, varied_codes, 8).sections)
+  (index, word) = misspell(edit rng, edit lines)
+  problem: Problem = if lines[index][0] == word {
+    :not_a_course_keyword(word)
+  } else {
+    :not_a_control(word)
+  }
+
+  file = lay_out(edit rng, lines)
+  number = file.line_numbers[index]
+  expect read_course(file.text) fails ReadError.at_line(number, problem)
+}
+
+test "a misspelled word anywhere in a run is reported with its line" (seed: u64) {
+  var rng = random.new(seed)
+  loop_orders = random_race(edit rng).loop_orders
+  punches = random_controls(edit rng, varied_codes, rng.below(60))
+  var lines = run_lines(edit rng, loop_orders, punches)
+  (index, word) = misspell(edit rng, edit lines)
+  problem: Problem = if lines[index][0] == word {
+    :not_a_run_keyword(word)
+  } else {
+    :not_a_control(word)
+  }
+
+  file = lay_out(edit rng, lines)
+  number = file.line_numbers[index]
+  expect read_run(file.text) fails ReadError.at_line(number, problem)
+}
+
+test "a flaw anywhere in a course is reported at its section's line" (seed: u64) {
+  var rng = random.new(seed)
+  earlier = course_lines(random_race(edit rng).sections)
+  later = course_lines(random_race(edit rng).sections)
+  flawed: List<Words> = each([["sequence"]], [["any-order"]], [["butterfly", "100"]])
+  flaw: Flaw = if flawed[0][0] == "butterfly" { :no_loops } else { :no_controls }
+
+  file = lay_out(edit rng, earlier + flawed + later)
+  number = file.line_numbers[earlier.size]
+  expect read_course(file.text) fails ReadError.at_line(number, :flawed(flaw))
+}
+
+test "a course with a line or a word out of place is refused, or else read word for word" (
+  seed: u64,
+) {
+  var rng = random.new(seed)
+  lines = course_lines(random_race(edit rng).sections)
+  for index in 0..lines.size {
+    var moved = copy lines
+    line = moved.remove(index)
+    moved.insert(rng.below(moved.size + 1), line)
+    expect_no_word_lost(edit rng, moved)
+
+    var longer = copy lines
+    longer[index].push("35")
+    expect_no_word_lost(edit rng, longer)
+    expect_no_word_lost(edit rng, lines[..index] + lines[index + 1..])
+    expect_no_word_lost(edit rng, lines[..index + 1] + lines[index..])
+  }
+}
+
+fn expect_no_word_lost(edit rng: random.Rng, lines: [Words]) {
+  parsed = read_course(lay_out(edit rng, lines).text) catch _ { return }
+  expect course_lines(parsed.sections) == lines
 }

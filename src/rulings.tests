@@ -2,68 +2,9 @@
 // writes out every order in which the course may be run, and looks for one among the punches.
 
 import random
-import ./course { Butterfly, Course, Loop, Section }
+import ./course { Course }
+import ./races { Race, codes, random_controls, random_race, random_valid_run, steps_of }
 import ./route { Control }
-
-// A course, and one runner's loop orders.
-data Race { sections: List<Section>, loop_orders: List<List<Text>> }
-
-// Few codes are used, so that sections share controls and stray punches look like real ones.
-const codes: List<Control> = [31, 32, 33, 34]
-
-fn random_controls(edit rng: random.Rng, from: [Control], count: Int) -> List<Control> {
-  List.filled_by(count, _ => from[rng.below(from.size)])
-}
-
-fn random_race(edit rng: random.Rng) -> Race {
-  var race = Race { sections: [], loop_orders: [] }
-  for _ in 0..=rng.below(3) {
-    size = 1 + rng.below(3)
-    match rng.below(3) {
-      0 => race.sections.push(:sequence(random_controls(edit rng, codes, size)))
-      1 => race.sections.push(:any_order(random_controls(edit rng, codes, size)))
-      else => {
-        center = codes[rng.below(codes.size)]
-        others = codes.filter(code => code != center)
-        loops = List.filled_by(size, i => Loop {
-          name: "L{i}",
-          controls: random_controls(edit rng, others, 1 + i % 2),
-        })
-
-        var order = loops.map(each_loop => each_loop.name)
-        rng.shuffle(edit order)
-        race.sections.push(:butterfly(Butterfly { center, loops }))
-        race.loop_orders.push(order)
-      }
-    }
-  }
-
-  race
-}
-
-// Lists what the runner has to do, in turn. The controls of one step may come in any order.
-fn steps_of(race: Race) -> List<List<Control>> {
-  var steps = List<List<Control>>(), orders = copy race.loop_orders
-  for section in race.sections {
-    match section {
-      :sequence(controls) => for control in controls { steps.push([control]) }
-      :any_order(controls) => steps.push(controls)
-      :butterfly(Butterfly { center, loops }) => {
-        steps.push([center])
-        for name in orders.remove(0) {
-          for candidate in loops {
-            if candidate.name != name { continue }
-            for control in candidate.controls { steps.push([control]) }
-          }
-
-          steps.push([center])
-        }
-      }
-    }
-  }
-
-  steps
-}
 
 fn permutations(controls: [Control]) -> List<List<Control>> {
   if controls.is_empty() { return [[]] }
@@ -128,22 +69,6 @@ fn expect_ruling_like_model(race: Race, punches: [Control]) {
   shown = Set.of(ruling.matches().map(found => found.punch)).keys().sorted()
   expect valid_orders(steps, met).has(shown.map(index => punches[index]))
   expect ruling.matches().map(found => Int(found.punch)) == earliest_punches(steps, punches)
-}
-
-// Returns the punches of a valid run, with some stray and repeated ones among them.
-fn random_valid_run(edit rng: random.Rng, race: Race) -> List<Control> {
-  var punches = List<Control>()
-  for step in steps_of(race) {
-    var order = copy step
-    rng.shuffle(edit order)
-    punches += order
-  }
-
-  for stray in random_controls(edit rng, codes + [99], rng.below(6)) {
-    punches.insert(rng.below(punches.size + 1), stray)
-  }
-
-  punches
 }
 
 test "a valid run is accepted, whatever else was punched" (seed: u64) {

@@ -1,0 +1,81 @@
+// Writes drawn races as files, in the layouts that people might use, for the other tests.
+
+import random
+import ./course { Section }
+import ./route { Control }
+
+// The words on one line of a file.
+pub type Words = List<Text>
+
+// `line_numbers` says where each line of words ended up, counting from 1.
+pub data File { text: Text, line_numbers: List<Int> }
+
+pub fn course_lines(sections: [Section]) -> List<Words> {
+  var lines = List<Words>()
+  for section in sections {
+    match section {
+      :sequence(controls) => lines.push(line_of(["sequence"], controls))
+      :any_order(controls) => lines.push(line_of(["any-order"], controls))
+      :butterfly(butterfly) => {
+        lines.push(line_of(["butterfly"], [butterfly.center]))
+        for each_loop in butterfly.loops {
+          lines.push(line_of(["loop", each_loop.name], each_loop.controls))
+        }
+      }
+    }
+  }
+
+  lines
+}
+
+// Spreads the punches over several lines, which may be empty, and puts the orders among those.
+pub fn run_lines(
+  edit rng: random.Rng,
+  loop_orders: [List<Text>],
+  punches: [Control],
+) -> List<Words> {
+  var lines: List<Words> = [["punches"]]
+  for punch in punches {
+    while rng.below(4) == 0 { lines.push(["punches"]) }
+    lines[lines.size - 1].push("{punch}")
+  }
+
+  var next = 0
+  for order in loop_orders {
+    at = next + rng.below(lines.size - next + 1)
+    lines.insert(at, line_of(["loops"], []) + order)
+    next = at + 1
+  }
+
+  lines
+}
+
+fn line_of(opening: [Text], controls: [Control]) -> Words {
+  opening + controls.map(control => "{control}")
+}
+
+// Adds spacing, blank lines, and comments that would mean something if they were read.
+pub fn lay_out(edit rng: random.Rng, lines: [Words]) -> File {
+  end = one_of(edit rng, ["\n", "\r\n", "\r"])
+  var file = File { text: one_of(edit rng, ["", "\u{feff}"]), line_numbers: [] }, number = 1
+  for index, words in lines {
+    while rng.below(3) == 0 {
+      file.text.add(random_comment(edit rng) + end)
+      number += 1
+    }
+
+    file.text.add(one_of(edit rng, ["", "  ", "\t"]))
+    file.text.add(words.join(one_of(edit rng, [" ", "   ", "\t"])) + random_comment(edit rng))
+    if index < lines.size - 1 or rng.below(2) == 0 { file.text.add(end) }
+    file.line_numbers.push(number)
+    number += 1
+  }
+
+  file
+}
+
+fn random_comment(edit rng: random.Rng) -> Text {
+  one_of(edit rng, ["", "", " ", "#", "#31", " # sequence 32", "# punches 33 # 34", "\t# löops A"])
+}
+
+pub fn one_of(edit rng: random.Rng, choices: [Text]) -> Text { choices[rng.below(choices.size)] }

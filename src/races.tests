@@ -1,0 +1,87 @@
+// Draws courses, loop orders and runs for the other tests.
+
+import random
+import ./course { Butterfly, Loop, Section }
+import ./route { Control }
+
+// A course, and one runner's loop orders.
+pub data Race { sections: List<Section>, loop_orders: List<List<Text>> }
+
+// Few codes are used, so that sections share controls and stray punches look like real ones.
+pub const codes: List<Control> = [31, 32, 33, 34]
+
+pub fn random_controls(edit rng: random.Rng, from: [Control], count: Int) -> List<Control> {
+  List.filled_by(count, _ => from[rng.below(from.size)])
+}
+
+// Some of these look like each other, like a control or like a keyword.
+const loop_names: List<Text> = ["A", "a", "B", "31", "031", "loop", "punches", "süd"]
+
+// `most` limits the number of sections, and the controls or loops in each.
+pub fn random_race(edit rng: random.Rng, from: [Control] = codes, most: Int = 3) -> Race {
+  var race = Race { sections: [], loop_orders: [] }
+  for _ in 0..=rng.below(most) {
+    size = 1 + rng.below(most)
+    match rng.below(3) {
+      0 => race.sections.push(:sequence(random_controls(edit rng, from, size)))
+      1 => race.sections.push(:any_order(random_controls(edit rng, from, size)))
+      else => {
+        center = from[rng.below(from.size)]
+        others = from.filter(code => code != center)
+        var names = copy loop_names
+        rng.shuffle(edit names)
+        loops = List.filled_by(size, i => Loop {
+          name: names[i],
+          controls: random_controls(edit rng, others, 1 + i % (most - 1)),
+        })
+
+        var order = loops.map(each_loop => each_loop.name)
+        rng.shuffle(edit order)
+        race.sections.push(:butterfly(Butterfly { center, loops }))
+        race.loop_orders.push(order)
+      }
+    }
+  }
+
+  race
+}
+
+// Lists what the runner has to do, in turn. The controls of one step may come in any order.
+pub fn steps_of(race: Race) -> List<List<Control>> {
+  var steps = List<List<Control>>(), orders = copy race.loop_orders
+  for section in race.sections {
+    match section {
+      :sequence(controls) => for control in controls { steps.push([control]) }
+      :any_order(controls) => steps.push(controls)
+      :butterfly(Butterfly { center, loops }) => {
+        steps.push([center])
+        for name in orders.remove(0) {
+          for candidate in loops {
+            if candidate.name != name { continue }
+            for control in candidate.controls { steps.push([control]) }
+          }
+
+          steps.push([center])
+        }
+      }
+    }
+  }
+
+  steps
+}
+
+// Returns the punches of a valid run, with some stray and repeated ones among them.
+pub fn random_valid_run(edit rng: random.Rng, race: Race) -> List<Control> {
+  var punches = List<Control>()
+  for step in steps_of(race) {
+    var order = copy step
+    rng.shuffle(edit order)
+    punches += order
+  }
+
+  for stray in random_controls(edit rng, codes + [99], rng.below(6)) {
+    punches.insert(rng.below(punches.size + 1), stray)
+  }
+
+  punches
+}
