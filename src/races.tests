@@ -85,3 +85,17 @@ pub fn random_valid_run(edit rng: random.Rng, race: Race) -> List<Control> {
 
   punches
 }
+
+// Returns a valid run, random punches, and a valid run with each punch in turn lost or made early.
+pub fn random_runs(edit rng: random.Rng, race: Race) -> List<List<Control>> {
+  valid = random_valid_run(edit rng, race)
+  var runs: List<List<Control>> = [valid, random_controls(edit rng, codes, rng.below(30))]
+  for index, punch in valid {
+    var run = valid[..index] + valid[index + 1..]
+    runs.push(run)
+    run.insert(rng.below(index + 1), punch)
+    runs.push(run)
+  }
+
+  runs
+}

@@ -1,0 +1,134 @@
+// Reads reports on drawn races as an official would, and checks each statement in them against the
+// course and the card. It looks only at the report's text, and never at the ruling behind it.
+
+import random
+import ./course { Course }
+import ./races { Race, random_race, random_runs, steps_of }
+import ./report
+import ./route { Control }
+
+// What the course asks for. A visit has to follow those that have a lower `step`.
+data Requirement { control: Control, step: Int, description: Text }
+
+fn requirements_of(race: Race) -> List<Requirement> {
+  var descriptions = List<Text>(), orders = copy race.loop_orders
+  for index, section in race.sections {
+    var roles = List<Text>()
+    match section {
+      :sequence(controls) => roles.grow_by(controls.size, "fixed order")
+      :any_order(controls) => roles.grow_by(controls.size, "any order")
+      :butterfly(butterfly) => {
+        roles.push("center, on arrival")
+        for name in orders.remove(0) {
+          for candidate in butterfly.loops {
+            if candidate.name == name { roles.grow_by(candidate.controls.size, "loop {name}") }
+          }
+
+          roles.push("center, after loop {name}")
+        }
+      }
+    }
+
+    for role in roles { descriptions.push("section {index + 1}, {role}") }
+  }
+
+  var requirements = List<Requirement>()
+  for step, controls in steps_of(race) {
+    for control in controls {
+      requirements.push(Requirement { control, step, description: descriptions[requirements.size] })
+    }
+  }
+
+  requirements
+}
+
+// `counted` has the number of the punch for each visit in the table, counting from 1.
+data Report { verdict: List<Text>, rows: List<Text>, counted: List<Int>, last_line: Text? }
+
+fn report_on(race: Race, punches: [Control]) -> Report {
+  text = report.explain(Course(race.sections).route(race.loop_orders).check(punches), punches)
+  var paragraphs =
+    text.split_text("\n\n").map(paragraph => paragraph.lines().map(line => Text(line)))
+  var parsed = Report { verdict: paragraphs.remove(0), rows: [], counted: [], last_line: none }
+  if paragraphs.first() is some(lines) and lines[0] == "visit  control  punch  requirement" {
+    for row in paragraphs.remove(0)[1..] {
+      words = row.words().list()
+      parsed.rows.push(words.join(" "))
+      parsed.counted.push(words[2].to_int() else panic("a row has no punch number"))
+    }
+  }
+
+  if paragraphs.pop() is some(lines) { parsed.last_line = lines.join("\n") }
+  expect paragraphs.is_empty()
+  parsed
+}
+
+fn expect_true_table(shown: Report, requirements: [Requirement], punches: [Control]) {
+  for index, number in shown.counted {
+    Requirement { control, step, description } = requirements[index]
+    expect shown.rows[index] == "{index + 1} {control} {number} {description}"
+    expect punches[number - 1] == control
+    for earlier, earlier_number in shown.counted[..index] {
+      expect earlier_number != number
+      expect earlier_number < number or requirements[earlier].step == step
+    }
+  }
+
+  // Every other punch is listed as not counted.
+  others =
+    List.filled_by(punches.size, at => at + 1).filter(number => not shown.counted.has(number))
+  listed = others.map(number => "{number} (control {punches[number - 1]})").join(", ")
+  expect shown.last_line == if others.is_empty() { none } else { "Punches not counted: {listed}" }
+}
+
+fn expect_true_rejection(shown: Report, race: Race, punches: [Control]) {
+  requirements = requirements_of(race)
+  met = shown.counted.size
+  Requirement { control, step, description } = requirements[met]
+  var lines = copy shown.verdict
+  expect lines.remove(0)
+    == "REJECTED: no punch for visit {met + 1}, control {control} ({description})"
+  if not punches.has(control) {
+    expect lines == ["Control {control} was never punched."]
+    return
+  }
+
+  // "Had to come after" names the last punch for the visits that this one has to follow.
+  predecessors = requirements.count(requirement => requirement.step < step)
+  after = shown.counted[..predecessors].max() else 0
+  if after > 0 {
+    expect lines.remove(0) == "It had to come after punch {after}, at control {punches[after - 1]}."
+  }
+
+  // One more punch at the control, right after that one, would indeed have met the visit.
+  expect report_on(race, punches[..after] + [control] + punches[after..]).counted.size > met
+
+  // Each punch at the control has one reason, and the reason is true.
+  for index, punch in punches {
+    if punch != control { continue }
+    opening = "Punch {index + 1}, at control {control}, "
+    if shown.counted.find(index + 1) is some(visit) {
+      expect lines.remove(0) == "{opening}already counted for visit {visit + 1}."
+    } else {
+      expect lines.remove(0) == "{opening}came too early."
+      expect index + 1 < after
+    }
+  }
+
+  expect lines.is_empty()
+}
+
+test "all that a report says is true of the course and the card" (seed: u64) {
+  var rng = random.new(seed)
+  race = random_race(edit rng)
+  requirements = requirements_of(race)
+  for punches in random_runs(edit rng, race) {
+    shown = report_on(race, punches)
+    expect_true_table(shown, requirements, punches)
+    if shown.counted.size == requirements.size {
+      expect shown.verdict == ["ACCEPTED"]
+    } else {
+      expect_true_rejection(shown, race, punches)
+    }
+  }
+}
