@@ -1,6 +1,9 @@
 // These tests run the real main on a simulated machine.
 
+import random
 import server/scenarios { CommandResult, run_command, start_command, write_file }
+import ./files { course_lines, lay_out, run_lines }
+import ./races { Race, random_race, random_runs, random_valid_run }
 
 const course_text = "sequence 31\nany-order 41 42\nbutterfly 100\nloop A 51\nloop B 61\n"
 const run_text = "loops B A\npunches 31 42 41 100 61 100 51 100\n"
@@ -47,6 +50,53 @@ test "a rejected run exits with 1" with scenarios {
   })
 }
 
+fn write_race(edit rng: random.Rng, race: Race, punches: [punchcheck.Control]) {
+  write_file("course", lay_out(edit rng, course_lines(race.sections)).text)
+  lines = run_lines(edit rng, race.loop_orders, punches)
+  write_file("run", lay_out(edit rng, lines).text)
+}
+
+test "a race that's written to files gets the ruling that it gets in code" (seed: u64)
+    with scenarios {
+  var rng = random.new(seed)
+  race = random_race(edit rng)
+  assigned = punchcheck.Course(race.sections).route(race.loop_orders)
+  with_tool(() => {
+    // The first run is valid, and the next is random.
+    for punches in random_runs(edit rng, race).first_items(4) {
+      write_race(edit rng, race, punches)
+      ruling = assigned.check(punches)
+      expect run_command("course run") == CommandResult {
+        exit_code: if ruling is :accepted(_) { 0 } else { 1 },
+        stdout: punchcheck.explain(ruling, punches),
+      }
+    }
+  })
+}
+
+test "a mistake in any butterfly's order names that butterfly, and gives no ruling" (seed: u64)
+    with scenarios {
+  var rng = random.new(seed)
+  race = random_race(edit rng)
+  punches = random_valid_run(edit rng, race)
+  with_tool(() => {
+    for index, order in race.loop_orders {
+      butterfly = "butterfly {index + 1}"
+      mistakes: List<(List<Text>, Text)> = [
+        (order[1..], "the order for {butterfly} omits loop {order[0]}"),
+        (order + [order[0]], "the order for {butterfly} repeats loop {order[0]}"),
+        (order + ["Z"], "{butterfly} has no loop Z"),
+      ]
+      for (wrong_order, message) in mistakes {
+        var mistaken = copy race
+        mistaken.loop_orders[index] = wrong_order
+        write_race(edit rng, mistaken, punches)
+        expect run_command("course run") == refusal("run: {message}")
+      }
+    }
+  })
+}
+
 table BadRun    | text: Str            | message: Str {
   empty         | ""                   | "there's no punches line"
   no_order      | "punches 31"         | "the course needs 1 loop order, one for each butterfly, but the runner has 0"
@@ -68,6 +118,15 @@ test "a course that's missing or has a mistake gives no ruling" with scenarios {
     expect run_command("nowhere run") == refusal("nowhere: no such file or folder")
     write_file("course", "sequence 31\nbutterfly 100")
     expect run_command("course run") == refusal("course: line 2: the butterfly has no loops")
+  })
+}
+
+test "a file that isn't UTF-8 gives no ruling" with scenarios {
+  name = each("course", "run")
+  with_tool(() => {
+    latin_1: List<u8> = ['#', ' ', 's', 0xfc, 'd']
+    write_file(name, latin_1)
+    expect run_command("course run") == refusal("{name}: it isn't UTF-8 text")
   })
 }
 

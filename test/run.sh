@@ -28,6 +28,10 @@ printf 'loops B A\npunches 31 100 61 100 51\n' > run
 expect_exit 1 "$PROGRAM" course run
 expect_text out 'REJECTED: no punch for visit 6, control 100 (section 2, center, after loop A)'
 
+# A ruling that couldn't be written isn't passed off as one that was.
+expect_exit 3 sh -c '"$PROGRAM" course run >&-'
+expect_text err 'the output is incomplete'
+
 expect_exit 2 "$PROGRAM" course missing
 expect_text err 'no such file or folder'
 
