@@ -9,6 +9,7 @@ import ./course
 import ./notation
 import ./report
 import ./route
+import ./rules  // It has only claims. Importing it makes every release prove them.
 
 pub type Control = route.Control
 

@@ -1,5 +1,5 @@
-// The rules of the sport for a whole course, and the claim that rulings follow them. They're
-// written from the spec, and don't mention routes, visits or how punches are chosen.
+// Claims that rulings follow the rules of the sport for a whole course. The rules come last.
+// They're written from the spec, and don't mention routes, visits or how punches are chosen.
 
 part proofs/rules
 
