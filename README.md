@@ -89,21 +89,40 @@ group of 1,000 controls takes about a millisecond, and one of 100,000 about two 
 
 ## What's proved, and what's tested
 
-Proved, for every route (a runner's list of visits) and any punches:
-- A run is accepted exactly when every visit can have a punch of its own, at the right control and
-  in a valid order. So stray and repeated punches never disqualify a valid run.
-- The punches that a ruling gives for its visits keep those rules, and none counts twice.
-- A rejection names the first visit that can't be met along with those before it, however the
-  punches are read.
-- The check always ends, and never panics, given enough memory.
+The proofs begin at a course's sections, a runner's loop orders and their punches, as values in the
+library. They end at the `Ruling`. The files before that and the report after it are only tested.
 
-Proved, for each butterfly:
-- A loop order is used only if it names every loop once, and the loops are then put in that order.
-- The visits for those loops are the center, and then each loop's controls followed by the center.
-  None of them is in free order.
+Proved, for every course, loop orders and punches:
+- A course is refused exactly when it has one of the flaws that NOTES.md lists, and the refusal
+  points to the first flawed section. Any other course is kept as it was given.
+- Loop orders are accepted exactly when there's one for each butterfly, which names each of its
+  loops once and nothing else.
+- The runner's route has all the course's visits in the course's order, and no others. Each
+  butterfly's loops are in the order given for that butterfly, with the center before the first and
+  after each. Only the visits of one free-order group may change places.
+- A run is accepted exactly when the runner made the course's visits in a valid order. That means
+  that the punches can be cut into one stretch for each section in turn, and each stretch has a
+  punch for every visit of its section, in order unless it's a free-order group. src/rules.stet has
+  this definition.
+- Adding a punch anywhere to an accepted run leaves it accepted.
+- Nobody is accepted who never punched one of the course's controls, or who has fewer than n + 1
+  punches at the center of a butterfly with n loops.
+- The punches that a ruling gives for its visits are at the right controls and in a valid order, and
+  none counts twice. Each is the earliest that could serve, given those for the visits before it.
+- A rejection names the first visit that can't be met along with those before it, however the
+  punches are read. That visit is in the first section that the runner didn't complete. Every punch
+  at its control has already counted, or came before the punch for a visit that has to come first.
+- `route` and `check` always end, and never panic, given enough memory.
 
 Only tested:
-- Joining a course's sections into a route, giving each butterfly its own order, and accepting every
-  valid course and order. Rulings on random courses are compared with a model that tries every valid
-  order.
-- Refusing flawed courses, reading the files, the wording of reports, and the command.
+- Reading the files. Drawn courses and runs are written in varied layouts, and have to read back the
+  same. A misspelled keyword or control has to be reported with its line.
+- The report. On drawn races, each of its rows, punch numbers and reasons is checked against the
+  course and the card.
+- Which flaw or mistake a refusal names, and its wording.
+- The command, its exit codes, and its handling of very large files.
+
+Rulings on drawn races are also compared with a model that tries every valid order.
+
+Checked at run time: a `Control` can't be negative. Code that makes one from a negative number
+panics, and `Control.of` returns none for it.
