@@ -86,8 +86,9 @@ proof fn section_can_be_met(section: Section, index: Size, order: [Text], punche
     :sequence(controls) => fixed_order_can_be_met(visits, controls, punches)
     :any_order(controls) => group_can_be_met(visits, controls, punches)
     :butterfly(butterfly) => {
-      // A butterfly is one long sequence.
       butterfly_visits_follow_path(butterfly, index, order)
+
+      // A butterfly is one long sequence.
       fixed_order_can_be_met(visits, butterfly_path(butterfly, order), punches)
     }
   }
