@@ -28,7 +28,7 @@ test "a course with every kind of section" {
 }
 
 test "a comment ends with its line, however lines are ended" {
-  end = each("\n", "\r\n", "\r")
+  end = each("\n", "\r\n", "\r", "\u{2028}", "\u{2029}", "\u{85}", "\u{b}", "\u{c}")
   expect read_course("sequence 31 # start{end}sequence 32{end}").sections
     == [:sequence([31]), :sequence([32])]
   expect read_run("punches 31 # start{end}punches 32{end}").punches == [31, 32]
