@@ -56,22 +56,42 @@ fn line_of(opening: [Text], controls: [Control]) -> Words {
 
 // Adds spacing, blank lines, and comments that would mean something if they were read.
 pub fn lay_out(edit rng: random.Rng, lines: [Words]) -> File {
-  end = one_of(edit rng, ["\n", "\r\n", "\r"])
   var file = File { text: one_of(edit rng, ["", "\u{feff}"]), line_numbers: [] }, number = 1
   for index, words in lines {
     while rng.below(3) == 0 {
-      file.text.add(random_comment(edit rng) + end)
+      file.text.add(random_comment(edit rng))
+      end_line(edit rng, edit file.text)
       number += 1
     }
 
     file.text.add(one_of(edit rng, ["", "  ", "\t"]))
     file.text.add(words.join(one_of(edit rng, [" ", "   ", "\t"])) + random_comment(edit rng))
-    if index < lines.size - 1 or rng.below(2) == 0 { file.text.add(end) }
+    if index < lines.size - 1 or rng.below(2) == 0 { end_line(edit rng, edit file.text) }
     file.line_numbers.push(number)
     number += 1
   }
 
   file
+}
+
+const line_ends: List<Text> = [
+  "\n",
+  "\r\n",
+  "\r",
+  "\u{b}",
+  "\u{c}",
+  "\u{85}",
+  "\u{2028}",
+  "\u{2029}",
+]
+
+// One file may mix its line endings, as it does when parts of it were pasted in.
+fn end_line(edit rng: random.Rng, edit text: Text) {
+  end = one_of(edit rng, line_ends)
+
+  // An LF right after the last line's CR would join it, and not end a line of its own.
+  if end == "\n" and text.ends_with("\r") { text.add(" ") }
+  text.add(end)
 }
 
 fn random_comment(edit rng: random.Rng) -> Text {

@@ -1,4 +1,5 @@
 import random
+import unicode
 import ./files { Words, course_lines, lay_out, one_of, run_lines }
 import ./races { random_controls, random_race }
 
@@ -33,6 +34,24 @@ test "a comment ends with its line, however lines are ended" {
     == [:sequence([31]), :sequence([32])]
   expect read_run("punches 31 # start{end}punches 32{end}").punches == [31, 32]
   expect read_run("# Ann{end}{end}punch 31") fails ReadError.at_line(3, :not_a_run_keyword("punch"))
+}
+
+// Asks Unicode's own tables: a line break is any white space that isn't a space or a tab.
+fn is_line_break(char: Char) -> Bool {
+  char.is_space() and char != '\t' and unicode.category(char) is not :space_separator
+}
+
+test "every line break in Unicode ends a comment, and no other character does" {
+  var line_breaks = List<Text>(), comment_ends = List<Text>()
+  for code in 0..=0x10ffff {
+    char = Char.of(u32(code)) else continue
+    if is_line_break(char) { line_breaks.push(code.hex(4)) }
+    if read_run("punches 31 # note{char}punches 32").punches.has(32) {
+      comment_ends.push(code.hex(4))
+    }
+  }
+
+  expect comment_ends == line_breaks
 }
 
 fn course_error(text: Str) -> Text {
