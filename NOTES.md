@@ -33,4 +33,5 @@
 - A loop's controls are in fixed order. Its name is case-sensitive, and in a file is one word.
 - A run file with no `punches` line is a mistake. A blank card is a `punches` line with no codes.
 - Files are UTF-8, `#` starts a comment, and 031 is the same control as 31.
-- A line, and any comment on it, ends at LF, CR LF or a CR by itself.
+- A line, and any comment on it, ends at any of Unicode's line breaks: LF, CR LF, a CR by itself,
+  a vertical tab, a form feed, U+0085, U+2028 or U+2029. Each counts in a message's line number.

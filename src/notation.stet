@@ -1,5 +1,6 @@
 // Reads courses and runs from text. Each line is a keyword and its values, and # starts a comment.
 
+import unicode
 import ./course { Butterfly, Course, CourseError, Flaw, Loop, Section }
 import ./route { Control }
 
@@ -82,8 +83,7 @@ type Line { number: Int, keyword: Str, values: List<Str> }
 
 // Leaves out comments and blank lines.
 fn lines_of(text: Str) -> List<Line> {
-  // A CR by itself ends a line too. Otherwise a comment would hide the rest of such a file.
-  all_lines = text.lines().flat_map(line => line.split('\r').list())
+  all_lines = text.lines().flat_map(line => unicode.split_where(line, is_other_line_break))
 
   var lines = List<Line>()
   for index, line in all_lines {
@@ -94,6 +94,12 @@ fn lines_of(text: Str) -> List<Line> {
   }
 
   lines
+}
+
+// Unicode's line breaks, apart from the LF and CR LF that `lines` knows. If one of these didn't end
+// a line, a comment would hide the lines that follow it.
+fn is_other_line_break(char: Char) -> Bool {
+  char is '\r' | '\u{b}' | '\u{c}' | '\u{85}' | '\u{2028}' | '\u{2029}'
 }
 
 fn Line.section(self) -> Section {
