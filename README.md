@@ -112,7 +112,7 @@ Proved, for every course, loop orders and punches:
 - A rejection names the first visit that can't be met along with those before it, however the
   punches are read. That visit is in the first section that the runner didn't complete. Every punch
   at its control has already counted, or came before the punch for a visit that has to come first.
-- `route` and `check` always end, and never panic, given enough memory.
+- `Course(...)`, `route` and `check` always end, and never panic, given enough memory.
 
 Only tested:
 - Reading the files. Drawn courses and runs are written in varied layouts, and have to read back the

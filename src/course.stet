@@ -98,10 +98,15 @@ pub fn Course.new(take sections: List<Section>) -> Course fails CourseError {
   claim succeeds == is_valid_course(old sections)
   claim if succeeds { result.sections == old sections }
 
-  // A refusal points to the first section that has a flaw.
+  // A refusal points to the first section that has a flaw, unless there are no sections.
   claim if fails :flawed(index, _) {
     (old sections).find_where(section => not is_valid_section(section)) == index
   }
+
+  claim if fails :no_sections { (old sections).is_empty() }
+
+  claim never panics
+  claim terminates
 
   if sections.is_empty() { fail CourseError.no_sections }
   for index, section in sections {
