@@ -5,12 +5,24 @@
   met together with all the visits before it, however the punches are read. That may be later than
   the runner's real mistake. Someone who skips the center between two loops, and punches it after
   the second, has still returned to the center after the first loop. So the ruling names the first
-  control of the second loop, which wasn't punched after that return.
+  control of the second loop, which wasn't punched after that return. Likewise, someone who skips a
+  control that the course visits again later is told that the control after it came too early. The
+  alternative is to name the visit that was skipped, by finding the fewest that would mend the run.
 - **Does a butterfly begin with a punch at its center?** We say yes, so a butterfly with n loops
   needs n + 1 punches there. A course that also lists the center just before or after the butterfly
-  asks for one more.
+  asks for one more, and so do two butterflies in a row that share a center. Everyone who punches
+  there just once is then rejected, and nothing warns whoever wrote the course. The alternatives are
+  to refuse such a course, as we do when a loop lists its center, or to ask for only one visit.
 - **May a course list a control twice in a row, or twice in one group?** We allow it, and each
-  mention needs its own punch.
+  mention needs its own punch. So a slip such as `sequence 31 31 32` rejects everyone who punches 31
+  once. The alternative is to refuse the course.
+- **Should a run file be allowed several `punches` lines?** We join them into one card. So a card
+  that's pasted in twice, or two runners' cards in one file, can be accepted although neither would
+  be by itself: `punches 32 31`, twice, passes `sequence 31 32`. A course with a butterfly refuses
+  such a file if its `loops` lines are repeated too. The alternative is to allow only one line.
+- **Should a file have to say where it ends?** It doesn't now, so one that was cut short is often
+  judged as if it were whole. A course that lost its end accepts a runner who skipped that part,
+  and a run that lost its end is rejected. The alternative is a closing line in every file.
 
 ## Rules that must always hold
 1. If I made every required visit in a valid order, I'm accepted, whatever stray or repeated

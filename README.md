@@ -47,12 +47,13 @@ Punch 8, at control 100, came too early.
 ...
 ```
 It exits with 0 if the run is accepted, 1 if it's rejected, 2 if a file can't be read or has a
-mistake, and 3 if the output couldn't be written.
+mistake, and 3 if the output couldn't be written. If its output is a pipe that has been closed, it
+exits quietly with 141.
 
 A course has any number of sections, which are run from top to bottom. A butterfly needs a punch at
 its center on arrival and after every loop, so don't also list the center just before or after it.
 Control codes are whole numbers from 0. Punches are in the order that they were made, on one or more
-`punches` lines.
+`punches` lines. Those lines are all read as one card, so give each runner a file of their own.
 
 ## The library
 
