@@ -121,6 +121,24 @@ test "a course that's missing or has a mistake gives no ruling" with scenarios {
   })
 }
 
+test "a course that doubles a control gives no ruling" with scenarios {
+  clash = "the section begins at control 100, where the one before it ends"
+  (course, message): (Text, Text) = each(
+    ("sequence 31 100\nbutterfly 100\nloop A 51\nloop B 61\nsequence 32", "line 2: {clash}"),
+    ("butterfly 100\nloop A 51\nsequence 100 32", "line 3: {clash}"),
+    ("butterfly 100\nloop A 51\nany-order 100", "line 3: {clash}"),
+    ("butterfly 100\nloop A 51\nbutterfly 100\nloop B 61", "line 3: {clash}"),
+    ("sequence 31 31 32", "line 1: the sequence lists control 31 twice in a row"),
+    ("any-order 41 42 41", "line 1: the group lists control 41 twice"),
+    ("butterfly 100\nloop A 51 51", "line 1: loop A lists control 51 twice in a row"),
+  )
+  with_tool(() => {
+    write_file("course", course)
+    write_file("run", "loops A B\npunches 31 100 51 100 61 100 32")
+    expect run_command("course run") == refusal("course: {message}")
+  })
+}
+
 test "a file that isn't UTF-8 gives no ruling" with scenarios {
   name = each("course", "run")
   with_tool(() => {

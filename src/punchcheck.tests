@@ -10,3 +10,33 @@ test "a course that's built in code rules as the same course does from text" {
   expect ruling.matches().map(met => met.punch) == [0, 2, 1, 4, 5, 6, 7, 8, 9]
   expect explain(ruling, run.punches).starts_with("ACCEPTED\n")
 }
+
+fn ruling_on(course_text: Str, run_text: Str) -> Ruling {
+  run = read_run(run_text)
+  read_course(course_text).route(run.loop_orders).check(run.punches)
+}
+
+// The number of the punch for each visit of an accepted run, counting from 1.
+fn counted_punches(ruling: Ruling) -> List<Int> {
+  expect ruling is :accepted(_)
+  ruling.matches().map(met => met.punch + 1)
+}
+
+test "a center that's listed only in its butterfly needs one punch on arrival" {
+  course_text = "sequence 31\nbutterfly 100\nloop A 51\nloop B 61\nsequence 32"
+  expect counted_punches(ruling_on(course_text, "loops A B\npunches 31 100 51 100 61 100 32"))
+    == [1, 2, 3, 4, 5, 6, 7]
+}
+
+test "a larger group may list its neighbor's control, which then needs two punches" {
+  course_text = "sequence 31\nany-order 31 32"
+  expect counted_punches(ruling_on(course_text, "punches 31 32 31")) == [1, 3, 2]
+  expect ruling_on(course_text, "punches 31 32")
+    is :rejected([_], Visit { control: 31, section: 1, .. })
+}
+
+test "a control may come again later in a sequence, or on another loop" {
+  course_text = "sequence 31 32 31\nbutterfly 100\nloop A 51\nloop B 51"
+  expect counted_punches(ruling_on(course_text, "loops B A\npunches 31 31 32 31 100 51 100 51 100"))
+    == [1, 3, 4, 5, 6, 7, 8, 9]
+}
