@@ -75,12 +75,22 @@ OrderError is Shown {
 
 // A course asks for at least one visit, and so does each of its sections.
 pub spec fn is_valid_course(sections: [Section]) -> Bool {
-  sections.size > 0 and every section in sections { is_valid_section(section) }
+  sections.size > 0 and every index in 0..sections.size { is_valid_at(sections, index) }
+}
+
+// A section is valid by itself, and doesn't begin at the control where the one before it ends.
+pub spec fn is_valid_at(sections: [Section], index: Int) -> Bool {
+  0 <= index < sections.size
+    and is_valid_section(sections[index])
+    and if index > 0 and ends_at(sections[index - 1]) is some(control) {
+      begins_at(sections[index]) != control
+    }
 }
 
 pub spec fn is_valid_section(section: Section) -> Bool {
   match section {
-    :sequence(controls) | :any_order(controls) => controls.size > 0
+    :sequence(controls) => controls.size > 0 and has_none_twice_in_a_row(controls)
+    :any_order(controls) => controls.size > 0 and controls.all_distinct(control => control)
     :butterfly(butterfly) => is_valid_butterfly(butterfly)
   }
 }
@@ -89,8 +99,31 @@ pub spec fn is_valid_butterfly(butterfly: Butterfly) -> Bool {
   butterfly.loops.size > 0
     and butterfly.loops.all_distinct(each_loop => each_loop.name)
     and every each_loop in butterfly.loops {
-      each_loop.controls.size > 0 and not each_loop.controls.has(butterfly.center)
+      each_loop.controls.size > 0
+        and not each_loop.controls.has(butterfly.center)
+        and has_none_twice_in_a_row(each_loop.controls)
     }
+}
+
+pub spec fn has_none_twice_in_a_row(controls: [Control]) -> Bool {
+  every i in 1..controls.size { controls[i - 1] != controls[i] }
+}
+
+// A group of more than one control has no fixed beginning or end.
+pub spec fn begins_at(section: Section) -> Control? {
+  match section {
+    :sequence([first, ..]) | :any_order([first]) => first
+    :butterfly(butterfly) => butterfly.center
+    else => none
+  }
+}
+
+pub spec fn ends_at(section: Section) -> Control? {
+  match section {
+    :sequence([.., last]) | :any_order([last]) => last
+    :butterfly(butterfly) => butterfly.center
+    else => none
+  }
 }
 
 pub fn Course.new(take sections: List<Section>) -> Course fails CourseError {
@@ -100,7 +133,9 @@ pub fn Course.new(take sections: List<Section>) -> Course fails CourseError {
 
   // A refusal points to the first section that has a flaw, unless there are no sections.
   claim if fails :flawed(index, _) {
-    (old sections).find_where(section => not is_valid_section(section)) == index
+    index < (old sections).size
+      and not is_valid_at(old sections, index)
+      and every earlier in 0..index { is_valid_at(old sections, earlier) }
   }
 
   claim if fails :no_sections { (old sections).is_empty() }

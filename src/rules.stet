@@ -88,6 +88,39 @@ pub proof fn nothing_can_be_left_out(
   }
 }
 
+// No course asks a runner to punch a control again without leaving it. The exception is where a
+// group of several controls meets another section, since the group may be run in another order.
+pub proof fn no_visit_is_doubled(race_course: Course, loop_orders: [List<Text>]) {
+  claim if race_course.route(loop_orders) returns assigned {
+    moves_on_after_each(assigned.visits, race_course.sections)
+      and groups_have_no_repeats(assigned.visits)
+  }
+
+  required_visits_are_not_doubled(race_course.sections, loop_orders, race_course.sections.size)
+}
+
+pub spec fn moves_on_after_each(visits: [Visit], sections: [Section]) -> Bool {
+  every i in 1..visits.size {
+    visits[i - 1].control != visits[i].control
+      or is_in_larger_group(visits[i - 1], sections)
+      or is_in_larger_group(visits[i], sections)
+  }
+}
+
+pub spec fn is_in_larger_group(visit: Visit, sections: [Section]) -> Bool {
+  sections.get(visit.section) is some(:any_order(controls)) and controls.size > 1
+}
+
+pub spec fn groups_have_no_repeats(visits: [Visit]) -> Bool {
+  every later in 0..visits.size {
+    every earlier in 0..later {
+      if route.in_one_group(visits[earlier], visits[later]) {
+        visits[earlier].control != visits[later].control
+      }
+    }
+  }
+}
+
 pub spec fn has_punches_for(section: Section, punches: [Control]) -> Bool {
   match section {
     :sequence(controls) | :any_order(controls) => every control in controls { punches.has(control) }

@@ -454,3 +454,63 @@ proof fn path_has_centers(butterfly: Butterfly, order: [Text]) {
     }
   }
 }
+
+proof fn required_visits_are_not_doubled(
+  sections: [Section],
+  loop_orders: [List<Text>],
+  count: Size,
+) {
+  spec visits = course.required_visits(sections, loop_orders, count)
+
+  require count <= sections.size, course.is_valid_course(sections)
+
+  claim if course.are_valid_orders(sections, loop_orders) {
+    moves_on_after_each(visits, sections) and groups_have_no_repeats(visits)
+  }
+
+  // The next section can only clash with the last of these visits.
+  claim if course.are_valid_orders(sections, loop_orders) and count > 0 {
+    visits.last() is some(visit)
+      and (is_in_larger_group(visit, sections)
+        or course.ends_at(sections[count - 1]) == visit.control)
+  }
+
+  claim every visit in visits { visit.section < count }
+
+  decreases count
+
+  if count > 0 {
+    last = count - 1
+    order = loop_orders.get(course.butterflies_before(sections, last)) else []
+    required_visits_are_not_doubled(sections, loop_orders, last)
+    section_owns_its_visits(sections[last], last, order)
+    prove course.is_valid_at(sections, last)
+    if sections[last] is :butterfly(butterfly) and course.is_valid_order(butterfly, order) {
+      butterfly_is_not_doubled(butterfly, last, order)
+    }
+  }
+}
+
+proof fn butterfly_is_not_doubled(butterfly: Butterfly, index: Size, order: [Text]) {
+  spec visits = course.section_visits(:butterfly(butterfly), index, order)
+
+  require course.is_valid_butterfly(butterfly)
+  require every name in order {
+    any each_loop in butterfly.loops { each_loop.name == name }
+  }
+
+  claim visits.size > 0
+    and visits[0].control == butterfly.center
+    and visits[visits.size - 1].control == butterfly.center
+  claim every i in 1..visits.size { visits[i - 1].control != visits[i].control }
+
+  decreases order.size
+
+  if order.last() is some(name) {
+    earlier = order[..order.size - 1]
+    butterfly_is_not_doubled(butterfly, index, earlier)
+    prove visits
+      == course.section_visits(:butterfly(butterfly), index, earlier)
+        + course.loop_visits(butterfly.center, name, course.loop_controls(butterfly, name), index)
+  }
+}
