@@ -8,14 +8,11 @@
   control of the second loop, which wasn't punched after that return. Likewise, someone who skips a
   control that the course visits again later is told that the control after it came too early. The
   alternative is to name the visit that was skipped, by finding the fewest that would mend the run.
-- **Does a butterfly begin with a punch at its center?** We say yes, so a butterfly with n loops
-  needs n + 1 punches there. A course that also lists the center just before or after the butterfly
-  asks for one more, and so do two butterflies in a row that share a center. Everyone who punches
-  there just once is then rejected, and nothing warns whoever wrote the course. The alternatives are
-  to refuse such a course, as we do when a loop lists its center, or to ask for only one visit.
-- **May a course list a control twice in a row, or twice in one group?** We allow it, and each
-  mention needs its own punch. So a slip such as `sequence 31 31 32` rejects everyone who punches 31
-  once. The alternative is to refuse the course.
+- **Should a group be refused if none of its orders avoids its neighbors?** A group of several
+  controls never clashes with a neighbor, so `sequence 31` / `any-order 31 32` / `sequence 31` is
+  allowed. But either order of that group puts two visits to 31 side by side, so everyone who
+  punches 31, 32, 31 is rejected, and nothing warns whoever wrote the course. The alternative is to
+  refuse it.
 - **Should a run file be allowed several `punches` lines?** We join them into one card. So a card
   that's pasted in twice, or two runners' cards in one file, can be accepted although neither would
   be by itself: `punches 32 31`, twice, passes `sequence 31 32`. A course with a butterfly refuses
@@ -41,7 +38,16 @@
 - Only the order of punches is judged, and not their times. A start or a finish is checked only if
   the course lists it as a control.
 - A course is refused if it, a section or a loop is empty, if a butterfly has no loops or two of one
-  name, or if a loop lists its own center. Different loops and sections may share controls.
+  name, or if a loop lists its own center.
+- A course is also refused if it doubles a control. The refusal names the control, and the loop if
+  it's in one. Any other reuse is allowed, and each mention needs its own punch. It's doubled if:
+  - a sequence or a loop lists it twice in a row;
+  - a free-order group lists it twice, anywhere; or
+  - a section begins at it, and the section before ends at it. A butterfly begins and ends at its
+    center, and a group of one at that control. A larger group has no fixed beginning or end.
+- A refusal points to the first flawed section. A clash between two sections is a flaw of the later
+  one, and is named only if that section has no flaw of its own.
+- A butterfly with n loops needs n + 1 punches at its center.
 - A loop's controls are in fixed order. Its name is case-sensitive, and in a file is one word.
 - A run file with no `punches` line is a mistake. A blank card is a `punches` line with no codes.
 - Files are UTF-8, `#` starts a comment, and 031 is the same control as 31.

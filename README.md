@@ -51,7 +51,12 @@ mistake, and 3 if the output couldn't be written. If its output is a pipe that h
 exits quietly with 141.
 
 A course has any number of sections, which are run from top to bottom. A butterfly needs a punch at
-its center on arrival and after every loop, so don't also list the center just before or after it.
+its center on arrival and after every loop, so a course that also lists the center just before or
+after it is refused. Two butterflies in a row with one center are written as one butterfly, with all
+their loops. A course is also refused if it lists any other control twice in a row, or twice in one
+group. A group of several controls may share them with its neighbors, and a control may come again
+later in the course. Each mention needs its own punch.
+
 Control codes are whole numbers from 0. Punches are in the order that they were made, on one or more
 `punches` lines. Those lines are all read as one card, so give each runner a file of their own.
 
@@ -101,6 +106,8 @@ Proved, for every course, loop orders and punches:
 - The runner's route has all the course's visits in the course's order, and no others. Each
   butterfly's loops are in the order given for that butterfly, with the center before the first and
   after each. Only the visits of one free-order group may change places.
+- No route asks for one control twice in a row, or twice in one group, except where a group of
+  several controls meets another section.
 - A run is accepted exactly when the runner made the course's visits in a valid order. That means
   that the punches can be cut into one stretch for each section in turn, and each stretch has a
   punch for every visit of its section, in order unless it's a free-order group. src/rules.stet has
@@ -120,7 +127,7 @@ Only tested:
   same. A misspelled keyword or control has to be reported with its line.
 - The report. On drawn races, each of its rows, punch numbers and reasons is checked against the
   course and the card.
-- Which flaw or mistake a refusal names, and its wording.
+- Which flaw or mistake a refusal names, its control and loop, and its wording.
 - The command, its exit codes, and its handling of very large files.
 
 Rulings on drawn races are also compared with a model that tries every valid order.

@@ -1,3 +1,6 @@
+import random
+import ./races { Race, doublings, random_draft }
+
 test "a route lists the sections' controls in turn" {
   course = Course([:sequence([31, 32]), :any_order([41, 42]), :sequence([31])])
   expect course.route([]).visits == [
@@ -73,6 +76,65 @@ test "a flawed butterfly is refused" {
     0,
     :center_in_loop("C"),
   )
+}
+
+test "a clash is a flaw of the later section" {
+  expect Course([:sequence([31]), :sequence([31, 32]), :any_order([])]) fails CourseError.flawed(
+    1,
+    :doubled_across_sections(31),
+  )
+}
+
+test "a section's own flaw is named before its clash" {
+  expect Course([:sequence([100]), around_100([])]) fails CourseError.flawed(1, :no_loops)
+}
+
+fn lists_twice_in_a_row(controls: [Control], control: Control) -> Bool {
+  controls.chunks_by(code => code).any(run => run.size > 1 and run[0] == control)
+}
+
+// `race` ends with the section that was refused.
+fn expect_true_flaw(race: Race, flaw: Flaw) {
+  section = race.sections[race.sections.size - 1]
+  match flaw {
+    :doubled_in_sequence(control) =>
+      expect section is :sequence(controls) and lists_twice_in_a_row(controls, control)
+    :doubled_in_group(control) =>
+      expect section is :any_order(controls) and controls.count(code => code == control) > 1
+    :doubled_in_loop(name, control) => expect section is :butterfly(butterfly)
+      and butterfly.loops.any(
+        named => named.name == name and lists_twice_in_a_row(named.controls, control)
+      )
+    :doubled_across_sections(control) => {
+      expect doublings(Race { sections: [section], loop_orders: race.loop_orders.last_items(1) })
+        .is_empty()
+      expect doublings(race) == [control]
+    }
+    else => panic("a draft has no other flaws")
+  }
+}
+
+test "a drawn course is refused at its first doubled control, and the refusal names it" (
+  seed: u64,
+) {
+  var rng = random.new(seed)
+  draft = random_draft(edit rng)
+  for index in 0..draft.sections.size {
+    sections = draft.sections[..index + 1]
+    butterflies = sections.count(section => section is :butterfly(_))
+    opening = Race { sections, loop_orders: draft.loop_orders[..butterflies] }
+    if doublings(opening).is_empty() { continue }
+
+    _ = Course(draft.sections) catch :flawed(section, flaw) {
+      expect section == index
+      expect_true_flaw(opening, flaw)
+      return
+    }
+
+    panic("the course wasn't refused")
+  }
+
+  expect Course(draft.sections).sections == draft.sections
 }
 
 test "a loop order is never guessed" {

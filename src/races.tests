@@ -17,33 +17,62 @@ pub fn random_controls(edit rng: random.Rng, from: [Control], count: Int) -> Lis
 // Some of these look like each other, like a control or like a keyword.
 const loop_names: List<Text> = ["A", "a", "B", "31", "031", "loop", "punches", "süd"]
 
-// `most` limits the number of sections, and the controls or loops in each.
+// Draws a valid course. `most` limits the number of sections, and the controls or loops in each.
 pub fn random_race(edit rng: random.Rng, from: [Control] = codes, most: Int = 3) -> Race {
   var race = Race { sections: [], loop_orders: [] }
   for _ in 0..=rng.below(most) {
-    size = 1 + rng.below(most)
-    match rng.below(3) {
-      0 => race.sections.push(:sequence(random_controls(edit rng, from, size)))
-      1 => race.sections.push(:any_order(random_controls(edit rng, from, size)))
-      else => {
-        center = from[rng.below(from.size)]
-        others = from.filter(code => code != center)
-        var names = copy loop_names
-        rng.shuffle(edit names)
-        loops = List.filled_by(size, i => Loop {
-          name: names[i],
-          controls: random_controls(edit rng, others, 1 + i % (most - 1)),
-        })
-
-        var order = loops.map(each_loop => each_loop.name)
-        rng.shuffle(edit order)
-        race.sections.push(:butterfly(Butterfly { center, loops }))
-        race.loop_orders.push(order)
+    (kind, size) = (rng.below(3), 1 + rng.below(most))
+    loop {
+      var longer = copy race
+      add_section(edit rng, edit longer, kind, size, from, most)
+      if doublings(longer).is_empty() {
+        race = longer
+        break
       }
     }
   }
 
   race
+}
+
+// Draws a course that may double a control, but has no other flaw.
+pub fn random_draft(edit rng: random.Rng) -> Race {
+  var race = Race { sections: [], loop_orders: [] }
+  for _ in 0..=rng.below(4) {
+    (kind, size) = (rng.below(3), 1 + rng.below(3))
+    add_section(edit rng, edit race, kind, size, codes, 4)
+  }
+
+  race
+}
+
+fn add_section(
+  edit rng: random.Rng,
+  edit race: Race,
+  kind: Int,
+  size: Int,
+  from: [Control],
+  most: Int,
+) {
+  match kind {
+    0 => race.sections.push(:sequence(random_controls(edit rng, from, size)))
+    1 => race.sections.push(:any_order(random_controls(edit rng, from, size)))
+    else => {
+      center = from[rng.below(from.size)]
+      others = from.filter(code => code != center)
+      var names = copy loop_names
+      rng.shuffle(edit names)
+      loops = List.filled_by(size, i => Loop {
+        name: names[i],
+        controls: random_controls(edit rng, others, 1 + i % (most - 1)),
+      })
+
+      var order = loops.map(each_loop => each_loop.name)
+      rng.shuffle(edit order)
+      race.sections.push(:butterfly(Butterfly { center, loops }))
+      race.loop_orders.push(order)
+    }
+  }
 }
 
 // Lists what the runner has to do, in turn. The controls of one step may come in any order.
@@ -68,6 +97,21 @@ pub fn steps_of(race: Race) -> List<List<Control>> {
   }
 
   steps
+}
+
+// Lists each control that the runner is asked to punch twice in one step, or in two steps in a row
+// that leave no choice.
+pub fn doublings(race: Race) -> List<Control> {
+  steps = steps_of(race)
+  var doubled = List<Control>()
+  for index, step in steps {
+    if index > 0 and step.size == 1 and step == steps[index - 1] { doubled += step }
+    for at, control in step {
+      if step[..at].has(control) { doubled.push(control) }
+    }
+  }
+
+  doubled
 }
 
 // Returns the punches of a valid run, with some stray and repeated ones among them.

@@ -57,9 +57,9 @@ test "a control after a group has to follow the group's last punch" {
   expect report.lines()[1] == "It had to come after punch 3, at control 41."
 }
 
-test "a control that a group lists twice needs two punches" {
-  report = report_on("any-order 41 41", "punches 41")
-  expect report.lines()[1] == "Punch 1, at control 41, already counted for visit 1."
+test "a control that two groups list needs two punches" {
+  report = report_on("any-order 41 42\nany-order 41 43", "punches 41 42")
+  expect report.lines()[2] == "Punch 1, at control 41, already counted for visit 1."
 }
 
 test "a loop's name can't send commands to the terminal" {
