@@ -113,6 +113,20 @@ test "a mistake in a run's file gives no ruling" (bad: BadRun) with scenarios {
   })
 }
 
+test "a second punches line gives no ruling" with scenarios {
+  (course, run, line): (Text, Text, Int) = each(
+    ("sequence 31 32 33", "punches 31 32\npunches 31 33", 2),
+    ("sequence 31 32", "punches 32 31\npunches 32 31", 2),
+    ("sequence 31 32 33", "punches 31 32 33\n# spare\npunches", 3),
+  )
+  with_tool(() => {
+    write_file("course", course)
+    write_file("run", run)
+    expect run_command("course run")
+      == refusal("run: line {line}: a run has only one punches line, and this is a second")
+  })
+}
+
 test "a course that's missing or has a mistake gives no ruling" with scenarios {
   with_tool(() => {
     expect run_command("nowhere run") == refusal("nowhere: no such file or folder")

@@ -40,3 +40,7 @@ test "a control may come again later in a sequence, or on another loop" {
   expect counted_punches(ruling_on(course_text, "loops B A\npunches 31 31 32 31 100 51 100 51 100"))
     == [1, 3, 4, 5, 6, 7, 8, 9]
 }
+
+test "a loop order may come after the punches" {
+  expect ruling_on("butterfly 100\nloop A 51", "punches 100 51 100\nloops A") is :accepted(_)
+}
