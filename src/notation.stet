@@ -64,6 +64,13 @@ pub fn read_course(text: Str) -> Course {
 }
 
 pub fn read_run(text: Str) -> Run {
+  // A run is one card: the file has exactly one punches line, and the punches are that line's.
+  claim if succeeds {
+    lines_of(text).count(line => line.keyword == "punches") == 1 and every line in lines_of(text) {
+      if line.keyword == "punches" { result.punches == line.controls(line.values) }
+    }
+  }
+
   lines = lines_of(text)
   var run = Run { loop_orders: [], punches: [] }
   for line in lines {

@@ -59,6 +59,11 @@ fn course_error(text: Str) -> Text {
   "no error"
 }
 
+fn run_error(text: Str) -> Text {
+  _ = read_run(text) catch e { return e.text() }
+  "no error"
+}
+
 test "a mistake in a course is reported with its line" {
   expect course_error("# nothing yet\n") == "the course has no controls"
   expect course_error("\nscore 31")
@@ -130,6 +135,21 @@ test "a run is read back as it was written, in any layout" (seed: u64) {
   punches = random_controls(edit rng, varied_codes, rng.below(60))
   lines = run_lines(edit rng, loop_orders, punches)
   expect read_run(lay_out(edit rng, lines).text) == Run { loop_orders, punches }
+}
+
+test "a second punches line anywhere in a run is reported with its line" (seed: u64) {
+  var rng = random.new(seed)
+  var lines = List<Words>()
+  for _ in 0..2 + rng.below(2) {
+    punches = random_controls(edit rng, varied_codes, rng.below(4))
+    lines += run_lines(edit rng, random_race(edit rng).loop_orders, punches)
+  }
+
+  rng.shuffle(edit lines)
+  file = lay_out(edit rng, lines)
+  cards = List.filled_by(lines.size, index => index).filter(index => lines[index][0] == "punches")
+  expect run_error(file.text)
+    == "line {file.line_numbers[cards[1]]}: a run has only one punches line, and this is a second"
 }
 
 // Misspells one keyword or control, and returns the index of its line and the new word.
