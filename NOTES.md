@@ -13,10 +13,6 @@
   allowed. But either order of that group puts two visits to 31 side by side, so everyone who
   punches 31, 32, 31 is rejected, and nothing warns whoever wrote the course. The alternative is to
   refuse it.
-- **Should a run file be allowed several `punches` lines?** We join them into one card. So a card
-  that's pasted in twice, or two runners' cards in one file, can be accepted although neither would
-  be by itself: `punches 32 31`, twice, passes `sequence 31 32`. A course with a butterfly refuses
-  such a file if its `loops` lines are repeated too. The alternative is to allow only one line.
 - **Should a file have to say where it ends?** It doesn't now, so one that was cut short is often
   judged as if it were whole. A course that lost its end accepts a runner who skipped that part,
   and a run that lost its end is rejected. The alternative is a closing line in every file.
@@ -30,6 +26,7 @@
 5. An accepted run shows, for each visit, a punch that really was made at that control.
 6. A rejected run names the first requirement that couldn't be met.
 7. A mistake in a course or a file is reported as a mistake, and never as a ruling on a runner.
+8. A ruling is never made on punches from more than one `punches` line.
 
 ## Other rules
 - If several controls of a free-order group are missing, the ruling names the one that's listed
@@ -49,7 +46,8 @@
   one, and is named only if that section has no flaw of its own.
 - A butterfly with n loops needs n + 1 punches at its center.
 - A loop's controls are in fixed order. Its name is case-sensitive, and in a file is one word.
-- A run file with no `punches` line is a mistake. A blank card is a `punches` line with no codes.
+- A run file has exactly one `punches` line. A second, even with no codes, is reported with its line
+  number. A blank card is a `punches` line with no codes.
 - Files are UTF-8, `#` starts a comment, and 031 is the same control as 31.
 - A line, and any comment on it, ends at any of Unicode's line breaks: LF, CR LF, a CR by itself,
   a vertical tab, a form feed, U+0085, U+2028 or U+2029. Each counts in a message's line number.

@@ -57,8 +57,8 @@ their loops. A course is also refused if it lists any other control twice in a r
 group. A group of several controls may share them with its neighbors, and a control may come again
 later in the course. Each mention needs its own punch.
 
-Control codes are whole numbers from 0. Punches are in the order that they were made, on one or more
-`punches` lines. Those lines are all read as one card, so give each runner a file of their own.
+Control codes are whole numbers from 0. A run file has exactly one `punches` line, with the whole
+card in the order that it was punched. Its `loops` lines may come before or after that.
 
 ## The library
 
@@ -96,7 +96,10 @@ group of 1,000 controls takes about a millisecond, and one of 100,000 about two 
 ## What's proved, and what's tested
 
 The proofs begin at a course's sections, a runner's loop orders and their punches, as values in the
-library. They end at the `Ruling`. The files before that and the report after it are only tested.
+library. They end at the `Ruling`. The files before that and the report after it are only tested,
+apart from one rule. It's proved that a run file is read only if exactly one of its lines is a
+`punches` line, and that the run's punches are that line's. Splitting a file into lines and words,
+and reading its codes, are only tested.
 
 Proved, for every course, loop orders and punches:
 - A course is refused exactly when it has one of the flaws that NOTES.md lists, and the refusal
@@ -124,7 +127,8 @@ Proved, for every course, loop orders and punches:
 
 Only tested:
 - Reading the files. Drawn courses and runs are written in varied layouts, and have to read back the
-  same. A misspelled keyword or control has to be reported with its line.
+  same. A misspelled keyword or control, or a second `punches` line, has to be reported with its
+  line.
 - The report. On drawn races, each of its rows, punch numbers and reasons is checked against the
   course and the card.
 - Which flaw or mistake a refusal names, its control and loop, and its wording.

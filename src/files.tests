@@ -28,18 +28,13 @@ pub fn course_lines(sections: [Section]) -> List<Words> {
   lines
 }
 
-// Spreads the punches over several lines, which may be empty, and puts the orders among those.
+// Puts each order before or after the line of punches, and keeps the orders in turn.
 pub fn run_lines(
   edit rng: random.Rng,
   loop_orders: [List<Text>],
   punches: [Control],
 ) -> List<Words> {
-  var lines: List<Words> = [["punches"]]
-  for punch in punches {
-    while rng.below(4) == 0 { lines.push(["punches"]) }
-    lines[lines.size - 1].push("{punch}")
-  }
-
+  var lines: List<Words> = [line_of(["punches"], punches)]
   var next = 0
   for order in loop_orders {
     at = next + rng.below(lines.size - next + 1)

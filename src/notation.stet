@@ -18,6 +18,7 @@ pub type Problem =
   | unnamed_loop
   | loop_outside_butterfly
   | flawed(Flaw)
+  | second_punches
 
 ReadError is Shown {
   fn text(self) -> Text {
@@ -40,6 +41,7 @@ Problem is Shown {
       :unnamed_loop => "a loop needs a name, and then its controls"
       :loop_outside_butterfly => "a loop has to follow a butterfly or another loop"
       :flawed(flaw) => flaw.text()
+      :second_punches => "a run has only one punches line, and this is a second"
     }
   }
 }
@@ -72,18 +74,26 @@ pub fn read_run(text: Str) -> Run {
   }
 
   lines = lines_of(text)
-  var run = Run { loop_orders: [], punches: [] }
-  for line in lines {
+  var loop_orders = List<List<Text>>(), card: List<Control>? = none
+  for index, line in lines {
+    // `card` has the punches of the only punches line so far, if there has been one.
+    invariant lines[..index].count(earlier => earlier.keyword == "punches")
+      == if card is none { 0 } else { 1 }
+    invariant every earlier in lines[..index] {
+      if earlier.keyword == "punches" { card == earlier.controls(earlier.values) }
+    }
+
     match line.keyword {
-      "loops" => run.loop_orders.push(line.values.map(name => Text(name)))
-      "punches" => run.punches += line.controls(line.values)
+      "loops" => loop_orders.push(line.values.map(name => Text(name)))
+      "punches" if card is none => card = line.controls(line.values)
+      "punches" => fail line.error(:second_punches)
       else => fail line.error(:not_a_run_keyword(line.keyword))
     }
   }
 
   // An empty file is likelier to be a failed download than a blank card.
-  if not lines.any(line => line.keyword == "punches") { fail ReadError.no_punches }
-  run
+  punches = card else fail ReadError.no_punches
+  Run { loop_orders, punches }
 }
 
 type Line { number: Int, keyword: Str, values: List<Str> }

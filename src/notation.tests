@@ -32,7 +32,12 @@ test "a comment ends with its line, however lines are ended" {
   end = each("\n", "\r\n", "\r", "\u{2028}", "\u{2029}", "\u{85}", "\u{b}", "\u{c}")
   expect read_course("sequence 31 # start{end}sequence 32{end}").sections
     == [:sequence([31]), :sequence([32])]
-  expect read_run("punches 31 # start{end}punches 32{end}").punches == [31, 32]
+  expect read_run("loops A # start{end}punches 32{end}")
+    == Run { loop_orders: [["A"]], punches: [32] }
+  expect read_run("punches 31 # start{end}punches 32{end}") fails ReadError.at_line(
+    2,
+    :second_punches,
+  )
   expect read_run("# Ann{end}{end}punch 31") fails ReadError.at_line(3, :not_a_run_keyword("punch"))
 }
 
@@ -46,7 +51,7 @@ test "every line break in Unicode ends a comment, and no other character does" {
   for code in 0..=0x10ffff {
     char = Char.of(u32(code)) else continue
     if is_line_break(char) { line_breaks.push(code.hex(4)) }
-    if read_run("punches 31 # note{char}punches 32").punches.has(32) {
+    if read_run("punches 31 # note{char}loops A").loop_orders == [["A"]] {
       comment_ends.push(code.hex(4))
     }
   }
@@ -56,11 +61,6 @@ test "every line break in Unicode ends a comment, and no other character does" {
 
 fn course_error(text: Str) -> Text {
   _ = read_course(text) catch e { return e.text() }
-  "no error"
-}
-
-fn run_error(text: Str) -> Text {
-  _ = read_run(text) catch e { return e.text() }
   "no error"
 }
 
@@ -94,8 +94,8 @@ test "a flaw in a butterfly is reported at the butterfly's line" {
     == "line 4: loop A lists the center, which is already required after it"
 }
 
-test "a run's punches may take several lines" {
-  expect read_run("# Ann\nloops B A\nloops 2 1\npunches 31 0\npunches 9223372036854775807")
+test "a run has its loop orders and one line of punches" {
+  expect read_run("# Ann\nloops B A\nloops 2 1\npunches 31 0 9223372036854775807")
     == Run { loop_orders: [["B", "A"], ["2", "1"]], punches: [31, 0, Int.max_value()] }
 }
 
@@ -148,8 +148,8 @@ test "a second punches line anywhere in a run is reported with its line" (seed: 
   rng.shuffle(edit lines)
   file = lay_out(edit rng, lines)
   cards = List.filled_by(lines.size, index => index).filter(index => lines[index][0] == "punches")
-  expect run_error(file.text)
-    == "line {file.line_numbers[cards[1]]}: a run has only one punches line, and this is a second"
+  number = file.line_numbers[cards[1]]
+  expect read_run(file.text) fails ReadError.at_line(number, :second_punches)
 }
 
 // Misspells one keyword or control, and returns the index of its line and the new word.

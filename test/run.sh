@@ -44,13 +44,13 @@ expect_text err 'no such file or folder'
 } > course
 {
   echo loops $(seq 10000 -1 1 | sed 's/^/L/')
-  seq 1 100000 | sed 's/.*/punches & & 999999/'
-  echo punches $(seq 10000 -1 1) 0
-  seq 10000 -1 1 | sed 's/.*/punches & 0/'
+  echo punches $(seq 1 100000 | sed 's/.*/& & 999999/') \
+    $(seq 10000 -1 1) 0 \
+    $(seq 10000 -1 1 | sed 's/$/ 0/')
 } > run
 expect_exit 0 "$PROGRAM" course run
 expect_text out '130001        0  330001  section 3, center, after loop L1'
 
-sed '$d' run > short
+sed '$s/ 1 0$//' run > short
 expect_exit 1 "$PROGRAM" course short
 expect_text out 'REJECTED: no punch for visit 130000, control 1 (section 3, loop L1)'
