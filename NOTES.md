@@ -1,21 +1,11 @@
 # Notes
 
 ## Open questions about the spec
-- **Which requirement is "the first that couldn't be met"?** We name the first visit that can't be
-  met together with all the visits before it, however the punches are read. That may be later than
-  the runner's real mistake. Someone who skips the center between two loops, and punches it after
-  the second, has still returned to the center after the first loop. So the ruling names the first
-  control of the second loop, which wasn't punched after that return. Likewise, someone who skips a
-  control that the course visits again later is told that the control after it came too early. The
-  alternative is to name the visit that was skipped, by finding the fewest that would mend the run.
 - **Should a group be refused if none of its orders avoids its neighbors?** A group of several
   controls never clashes with a neighbor, so `sequence 31` / `any-order 31 32` / `sequence 31` is
   allowed. But either order of that group puts two visits to 31 side by side, so everyone who
   punches 31, 32, 31 is rejected, and nothing warns whoever wrote the course. The alternative is to
   refuse it.
-- **Should a file have to say where it ends?** It doesn't now, so one that was cut short is often
-  judged as if it were whole. A course that lost its end accepts a runner who skipped that part,
-  and a run that lost its end is rejected. The alternative is a closing line in every file.
 
 ## Rules that must always hold
 1. If I made every required visit in a valid order, I'm accepted, whatever stray or repeated
@@ -29,6 +19,9 @@
 8. A ruling is never made on punches from more than one `punches` line.
 
 ## Other rules
+- A rejection names the first visit that can't be met together with those before it, however the
+  punches are read. That may be later than the runner's real mistake: someone who skips a center, or
+  a control that comes again later, can be told that the control after it came too early.
 - If several controls of a free-order group are missing, the ruling names the one that's listed
   first, and shows no matches for the visits that are listed after it.
 - If several punches could satisfy a visit, the earliest is shown.
@@ -48,6 +41,7 @@
 - A loop's controls are in fixed order. Its name is case-sensitive, and in a file is one word.
 - A run file has exactly one `punches` line. A second, even with no codes, is reported with its line
   number. A blank card is a `punches` line with no codes.
+- A file needs no closing line.
 - Files are UTF-8, `#` starts a comment, and 031 is the same control as 31.
 - A line, and any comment on it, ends at any of Unicode's line breaks: LF, CR LF, a CR by itself,
   a vertical tab, a form feed, U+0085, U+2028 or U+2029. Each counts in a message's line number.

@@ -60,6 +60,10 @@ later in the course. Each mention needs its own punch.
 Control codes are whole numbers from 0. A run file has exactly one `punches` line, with the whole
 card in the order that it was punched. Its `loops` lines may come before or after that.
 
+Two mistakes can go unnoticed. A file has no closing line, so one that was cut short may be judged
+as if it were whole. And a card whose codes are pasted twice on one line reads as one card with
+repeated punches, so `punches 32 31 32 31` passes `sequence 31 32`.
+
 ## The library
 
 Add this project's src folder to yours with `stet add PATH/src race/punchcheck`.
