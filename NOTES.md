@@ -1,11 +1,7 @@
 # Notes
 
 ## Open questions about the spec
-- **Should a group be refused if none of its orders avoids its neighbors?** A group of several
-  controls never clashes with a neighbor, so `sequence 31` / `any-order 31 32` / `sequence 31` is
-  allowed. But either order of that group puts two visits to 31 side by side, so everyone who
-  punches 31, 32, 31 is rejected, and nothing warns whoever wrote the course. The alternative is to
-  refuse it.
+None.
 
 ## Rules that must always hold
 1. If I made every required visit in a valid order, I'm accepted, whatever stray or repeated
@@ -14,17 +10,30 @@
 3. One punch never counts for two visits, so every return to a butterfly's center needs a fresh one.
 4. I'm judged on the loop order that I was assigned, and never on a guessed one.
 5. An accepted run shows, for each visit, a punch that really was made at that control.
-6. A rejected run names the first requirement that couldn't be met.
+6. A rejected run's plain ruling names the first requirement that couldn't be met.
 7. A mistake in a course or a file is reported as a mistake, and never as a ruling on a runner.
 8. A ruling is never made on punches from more than one `punches` line.
+9. An account's punches form a valid reading, and no valid reading has fewer missing visits.
+10. An account has no missing visit exactly when the run is accepted, and then it shows the ruling's
+    own punches.
+11. A loop order is shown only if the card really would be accepted under the orders shown, with the
+    other butterflies as assigned.
 
 ## Other rules
-- A rejection names the first visit that can't be met together with those before it, however the
+- A plain ruling names the first visit that can't be met together with those before it, however the
   punches are read. That may be later than the runner's real mistake: someone who skips a center, or
   a control that comes again later, can be told that the control after it came too early.
-- If several controls of a free-order group are missing, the ruling names the one that's listed
+- If several controls of a free-order group are missing, a plain ruling names the one that's listed
   first, and shows no matches for the visits that are listed after it.
 - If several punches could satisfy a visit, the earliest is shown.
+- A reading gives punches to some visits, and leaves the others missing. Each punch is at its
+  visit's control, none counts twice, and they're in the route's order, except within one group.
+- If several readings have the fewest missing visits, the account is the one that meets the first
+  visit where they differ in what's met, in the table's order. Each visit that it meets then gets
+  its earliest possible punch, in turn.
+- If several choices of loop orders fit a rejected card, the butterflies are settled in the course's
+  order. Each takes the first order that still lets the whole card fit, ranking orders like words in
+  a dictionary whose alphabet is the assigned order.
 - Only the order of punches is judged, and not their times. A start or a finish is checked only if
   the course lists it as a control.
 - A course is refused if it, a section or a loop is empty, if a butterfly has no loops or two of one
@@ -35,6 +44,8 @@
   - a free-order group lists it twice, anywhere; or
   - a section begins at it, and the section before ends at it. A butterfly begins and ends at its
     center, and a group of one at that control. A larger group has no fixed beginning or end.
+- A group is allowed even if none of its orders avoids its neighbors. So `sequence 31` /
+  `any-order 31 32` / `sequence 31` is a valid course, and needs three punches at 31.
 - A refusal points to the first flawed section. A clash between two sections is a flaw of the later
   one, and is named only if that section has no flaw of its own.
 - A butterfly with n loops needs n + 1 punches at its center.
