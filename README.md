@@ -57,6 +57,10 @@ their loops. A course is also refused if it lists any other control twice in a r
 group. A group of several controls may share them with its neighbors, and a control may come again
 later in the course. Each mention needs its own punch.
 
+Take care when a group shares a control with both its neighbors. `sequence 31` / `any-order 31 32` /
+`sequence 31` is allowed, and needs three punches at 31, two of them in a row. Everyone who punches
+just 31, 32, 31 is rejected, and nothing warns you about the course.
+
 Control codes are whole numbers from 0. A run file has exactly one `punches` line, with the whole
 card in the order that it was punched. Its `loops` lines may come before or after that.
 

@@ -35,6 +35,14 @@ test "a larger group may list its neighbor's control, which then needs two punch
     is :rejected([_], Visit { control: 31, section: 1, .. })
 }
 
+test "a group that shares a control with both its neighbors needs three punches there" {
+  course_text = "sequence 31\nany-order 31 32\nsequence 31"
+  expect counted_punches(ruling_on(course_text, "punches 31 31 32 31")) == [1, 2, 3, 4]
+  expect counted_punches(ruling_on(course_text, "punches 31 32 31 31")) == [1, 3, 2, 4]
+  expect ruling_on(course_text, "punches 31 32 31")
+    is :rejected(_, Visit { control: 31, section: 2, .. })
+}
+
 test "a control may come again later in a sequence, or on another loop" {
   course_text = "sequence 31 32 31\nbutterfly 100\nloop A 51\nloop B 51"
   expect counted_punches(ruling_on(course_text, "loops B A\npunches 31 31 32 31 100 51 100 51 100"))
