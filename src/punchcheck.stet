@@ -1,10 +1,11 @@
 // Checks an orienteer's punches against a course. This module is the library's whole interface.
 //
 // Build a `Course`, get a runner's `Route` from `course.route(loop_orders)`, and get a `Ruling`
-// from `route.check(punches)`.
+// from `route.check(punches)`. For every missing visit, and not just the first, call `account_for`.
 
 pub module
 
+import ./account
 import ./course
 import ./notation
 import ./report
@@ -27,6 +28,11 @@ pub type Role = route.Role
 pub type Ruling = route.Ruling
 pub type Match = route.Match
 
+pub type Account = account.Account
+pub type Entry = account.Entry
+pub type Outcome = account.Outcome
+pub type Reason = account.Reason
+
 pub type Run = notation.Run
 pub type ReadError = notation.ReadError
 pub type Problem = notation.Problem
@@ -39,3 +45,10 @@ pub fn read_run(text: Str) -> Run fails ReadError { notation.read_run(text) }
 
 // Words a ruling for an official. `punches` are the ones that it was made on.
 pub fn explain(ruling: Ruling, punches: [Control]) -> Text { report.explain(ruling, punches) }
+
+// Accounts for each of a runner's visits, so that as few as possible are missing. `loop_orders` are
+// the assigned ones, as for `Course.route`.
+pub fn account_for(race_course: Course, loop_orders: [List<Text>], punches: [Control]) -> Account
+    fails OrderError {
+  account.account_for(race_course, loop_orders, punches)
+}
