@@ -52,3 +52,8 @@ pub fn account_for(race_course: Course, loop_orders: [List<Text>], punches: [Con
     fails OrderError {
   account.account_for(race_course, loop_orders, punches)
 }
+
+// Words an account for an official. `punches` are the ones that it was made on.
+pub fn explain_account(run_account: Account, punches: [Control]) -> Text {
+  report.explain_account(run_account, punches)
+}

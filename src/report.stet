@@ -1,6 +1,7 @@
-// Words a ruling for an official. Visits, punches and sections are numbered from 1 here.
+// Words a ruling or an account for an official. Visits, punches and sections count from 1 here.
 
 import printf
+import ./account { Account, Entry, Reason }
 import ./route { Control, Match, Ruling, Visit }
 
 // `punches` are the ones that the ruling was made on.
@@ -11,7 +12,22 @@ pub fn explain(ruling: Ruling, punches: [Control]) -> Text {
     :rejected(_, missing) => rejection(missing, matches, punches)
   }
 
-  paragraphs = [verdict, match_table(matches), uncounted_punches(matches, punches)]
+  join_paragraphs([verdict, match_table(matches), uncounted_punches(matches, punches)])
+}
+
+// `punches` are the ones that the account was made on.
+pub fn explain_account(run_account: Account, punches: [Control]) -> Text {
+  matches = run_account.matches()
+  if run_account.missing_count() == 0 { return explain(:accepted(matches), punches) }
+
+  join_paragraphs([
+    full_rejection(run_account),
+    entry_table(run_account.entries),
+    uncounted_punches(matches, punches),
+  ])
+}
+
+fn join_paragraphs(paragraphs: [Text]) -> Text {
   paragraphs.filter(paragraph => not paragraph.is_empty()).join("\n")
 }
 
@@ -42,16 +58,51 @@ fn rejection(missing: Visit, matches: [Match], punches: [Control]) -> Text {
   text
 }
 
-fn match_table(matches: [Match]) -> Text {
-  if matches.is_empty() { return "" }
-
-  var text = "visit  control  punch  requirement\n"
-  for index, Match { visit, punch } in matches {
-    text.add("{column(index + 1, 5)}  {column(visit.control, 7)}  {column(punch + 1, 5)}  ")
-    text.add("{requirement(visit)}\n")
+// Counts the missing visits, and gives the reason for each.
+fn full_rejection(run_account: Account) -> Text {
+  var text =
+    "REJECTED: {run_account.missing_count()} of {run_account.entries.size} visits missing\n"
+  for index, Entry { visit, outcome } in run_account.entries {
+    :missing(reason) = outcome else continue
+    text.add("Visit {index + 1}, control {visit.control} ({requirement(visit)}): ")
+    text.add("{reason_text(reason)}.\n")
   }
 
   text
+}
+
+fn reason_text(reason: Reason) -> Text {
+  match reason {
+    :never_punched => "never punched"
+    :out_of_order([only]) => "out of order, at punch {only + 1}"
+    :out_of_order(punches) => "out of order, at punches {punches.map(at => "{at + 1}").join(", ")}"
+    :no_fresh_punch => "no fresh punch"
+  }
+}
+
+const table_heading = "visit  control  punch  requirement\n"
+
+fn match_table(matches: [Match]) -> Text {
+  if matches.is_empty() { return "" }
+
+  var text = Text(table_heading)
+  for index, Match { visit, punch } in matches { add_row(edit text, index, visit, punch) }
+  text
+}
+
+fn entry_table(entries: [Entry]) -> Text {
+  var text = Text(table_heading)
+  for index, Entry { visit, outcome } in entries {
+    add_row(edit text, index, visit, if outcome is :met(punch) { punch } else { none })
+  }
+
+  text
+}
+
+fn add_row(edit text: Text, index: Size, visit: Visit, punch: Size?) {
+  punch_column = if punch is some(at) { column(at + 1, 5) } else { "-".pad_start(5) }
+  text.add("{column(index + 1, 5)}  {column(visit.control, 7)}  {punch_column}  ")
+  text.add("{requirement(visit)}\n")
 }
 
 fn uncounted_punches(matches: [Match], punches: [Control]) -> Text {

@@ -66,3 +66,111 @@ test "a loop's name can't send commands to the terminal" {
   report = report_on("butterfly 100\nloop \u{1b}c 51", "loops \u{1b}c\npunches 100")
   expect report.lines()[0].ends_with("loop \u{fffd}c)")
 }
+
+const forest = "sequence 31\nany-order 41 42\nbutterfly 100\nloop A 51 52\nloop B 61"
+
+fn account_on(course_text: Str, run_text: Str) -> Text {
+  run = notation.read_run(run_text)
+  race_course = notation.read_course(course_text)
+  explain_account(account.account_for(race_course, run.loop_orders, run.punches), run.punches)
+}
+
+// The lines above a report's table.
+fn verdict_of(report: Str) -> List<Text> {
+  report.cut_text("\n\n").0.lines().map(line => Text(line))
+}
+
+// The punch column of a report's table.
+fn punches_of(report: Str) -> Text {
+  rows = report.split_text("\n\n").list()[1].lines()[1..]
+  rows.map(row => Text(row.words().list()[2])).join(" ")
+}
+
+test "an account names every missing visit, and has a row for each visit" {
+  expect account_on(forest, "loops B A\npunches 31 42 99 61 100 51 52 100") == """
+    REJECTED: 2 of 9 visits missing
+    Visit 2, control 41 (section 2, any order): never punched.
+    Visit 4, control 100 (section 3, center, on arrival): no fresh punch.
+
+    visit  control  punch  requirement
+        1       31      1  section 1, fixed order
+        2       41      -  section 2, any order
+        3       42      2  section 2, any order
+        4      100      -  section 3, center, on arrival
+        5       61      4  section 3, loop B
+        6      100      5  section 3, center, after loop B
+        7       51      6  section 3, loop A
+        8       52      7  section 3, loop A
+        9      100      8  section 3, center, after loop A
+
+    Punches not counted: 3 (control 99)
+
+    """
+}
+
+test "an account blames a missed center, where the ruling blames the next loop" {
+  run = "loops B A\npunches 31 41 42 100 100 61 51 52 100"
+  report = account_on(forest, run)
+  expect verdict_of(report) == [
+    "REJECTED: 1 of 9 visits missing",
+    "Visit 6, control 100 (section 3, center, after loop B): no fresh punch.",
+  ]
+  expect punches_of(report) == "1 2 3 4 6 - 7 8 9"
+  expect report.ends_with("\nPunches not counted: 5 (control 100)\n")
+  expect report_on(forest, run).starts_with("REJECTED: no punch for visit 7, control 51 ")
+}
+
+test "an account of an accepted run reads just as its ruling does" {
+  run = "loops B A\npunches 31 42 41 99 100 61 100 51 52 100"
+  expect account_on(forest, run) == report_on(forest, run)
+}
+
+test "an account lists the punches that were out of order, but not a double punch" {
+  doubled = account_on("sequence 31 32 33 34", "punches 31 33 33 32 34")
+  expect verdict_of(doubled) == [
+    "REJECTED: 1 of 4 visits missing",
+    "Visit 3, control 33 (section 1, fixed order): out of order, at punch 2.",
+  ]
+  expect punches_of(doubled) == "1 4 - 5"
+  expect doubled.ends_with("\nPunches not counted: 2 (control 33), 3 (control 33)\n")
+
+  expect verdict_of(account_on("sequence 31 32 33 34", "punches 34 31 34 32 33")) == [
+    "REJECTED: 1 of 4 visits missing",
+    "Visit 4, control 34 (section 1, fixed order): out of order, at punches 1, 3.",
+  ]
+}
+
+test "an account of a blank card has every visit missing" {
+  expect account_on("sequence 31 32 33 34", "punches") == """
+    REJECTED: 4 of 4 visits missing
+    Visit 1, control 31 (section 1, fixed order): never punched.
+    Visit 2, control 32 (section 1, fixed order): never punched.
+    Visit 3, control 33 (section 1, fixed order): never punched.
+    Visit 4, control 34 (section 1, fixed order): never punched.
+
+    visit  control  punch  requirement
+        1       31      -  section 1, fixed order
+        2       32      -  section 1, fixed order
+        3       33      -  section 1, fixed order
+        4       34      -  section 1, fixed order
+
+    """
+  expect account_on("sequence 31", "punches").starts_with("REJECTED: 1 of 1 visits missing\n")
+}
+
+test "an account gives up a group's late control, unless that's a tie" {
+  course = "any-order 41 42 43\nsequence 31 32"
+  late = account_on(course, "punches 43 31 32 41")
+  expect punches_of(late) == "- - 1 2 3"
+  expect verdict_of(late)[1..] == [
+    "Visit 1, control 41 (section 1, any order): out of order, at punch 4.",
+    "Visit 2, control 42 (section 1, any order): never punched.",
+  ]
+
+  tied = account_on(course, "punches 43 31 32 42 41")
+  expect punches_of(tied) == "5 4 1 - -"
+  expect verdict_of(tied)[1..] == [
+    "Visit 4, control 31 (section 2, fixed order): out of order, at punch 2.",
+    "Visit 5, control 32 (section 2, fixed order): out of order, at punch 3.",
+  ]
+}

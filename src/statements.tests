@@ -2,8 +2,9 @@
 // course and the card. It looks only at the report's text, and never at the ruling behind it.
 
 import random
+import ./account
 import ./course { Course }
-import ./races { Race, random_race, random_runs, steps_of }
+import ./races { Race, codes, random_controls, random_race, random_runs, steps_of }
 import ./report
 import ./route { Control }
 
@@ -74,11 +75,14 @@ fn expect_true_table(shown: Report, requirements: [Requirement], punches: [Contr
     }
   }
 
-  // Every other punch is listed as not counted.
-  others =
-    List.filled_by(punches.size, at => at + 1).filter(number => not shown.counted.has(number))
+  expect shown.last_line == uncounted_line(shown.counted, punches)
+}
+
+// Every punch that isn't in the table is listed as not counted.
+fn uncounted_line(counted: [Int], punches: [Control]) -> Text? {
+  others = List.filled_by(punches.size, at => at + 1).filter(number => not counted.has(number))
   listed = others.map(number => "{number} (control {punches[number - 1]})").join(", ")
-  expect shown.last_line == if others.is_empty() { none } else { "Punches not counted: {listed}" }
+  if others.is_empty() { none } else { "Punches not counted: {listed}" }
 }
 
 fn expect_true_rejection(shown: Report, race: Race, punches: [Control]) {
@@ -129,6 +133,58 @@ test "all that a report says is true of the course and the card" (seed: u64) {
       expect shown.verdict == ["ACCEPTED"]
     } else {
       expect_true_rejection(shown, race, punches)
+    }
+  }
+}
+
+// The reason for a missing visit at `control`. `counted` has the numbers in the table.
+fn true_reason(control: Control, punches: [Control], counted: [Int]) -> Text {
+  numbers =
+    List.filled_by(punches.size, at => at + 1).filter(number => punches[number - 1] == control)
+  listed = numbers.filter(number => not counted.has(number) and not numbers.has(number - 1))
+  if numbers.is_empty() { return "never punched" }
+  if listed.is_empty() { return "no fresh punch" }
+
+  noun = if listed.size == 1 { "punch" } else { "punches" }
+  "out of order, at {noun} {listed.map(number => "{number}").join(", ")}"
+}
+
+fn expect_true_account(text: Str, race: Race, punches: [Control]) {
+  requirements = requirements_of(race)
+  paragraphs = text.split_text("\n\n").list()
+  rows = paragraphs[1].lines()[1..].map(row => row.words().list())
+  expect rows.size == requirements.size
+
+  counted = rows.filter_map(row => row[2].to_int())
+  var expected: List<Text> = ["REJECTED: {rows.size - counted.size} of {rows.size} visits missing"]
+  for index, Requirement { control, description, .. } in requirements {
+    shown = rows[index][2]
+    expect rows[index].join(" ") == "{index + 1} {control} {shown} {description}"
+    if shown.to_int() is some(number) {
+      expect punches[number - 1] == control
+    } else {
+      expect shown == "-"
+      reason = true_reason(control, punches, counted)
+      expected.push("Visit {index + 1}, control {control} ({description}): {reason}.")
+    }
+  }
+
+  expect paragraphs[0] == expected.join("\n")
+  expect paragraphs[2..].join("").trim() == (uncounted_line(counted, punches) else "")
+}
+
+test "all that an account says is true of the course and the card" (seed: u64) {
+  var rng = random.new(seed)
+  race = random_race(edit rng)
+  race_course = Course(race.sections)
+  for punches in random_runs(edit rng, race) + [random_controls(edit rng, codes, rng.below(12))] {
+    text =
+      report.explain_account(account.account_for(race_course, race.loop_orders, punches), punches)
+    ruling = race_course.route(race.loop_orders).check(punches)
+    if ruling is :accepted(_) {
+      expect text == report.explain(ruling, punches)
+    } else {
+      expect_true_account(text, race, punches)
     }
   }
 }
