@@ -3,13 +3,14 @@
 import cli
 import io
 import system
-import ./punchcheck
+import ./punchcheck { Course, Run }
 
 // Checks a runner's punches against a course. Exits with 0 if the run is accepted, 1 if it's
 // rejected, and 2 if the input has a mistake.
 data Options {
   course: cli.File,  // the course's sequences, groups and butterflies
   run: cli.File,     // the runner's loop orders and punches
+  account: Bool,     // list every missing visit of a rejected run, and not just the first
 }
 
 Options is cli.Cli { course as "COURSE", run as "RUN" }
@@ -23,20 +24,36 @@ fn read_file(file: cli.File) -> Text {
 
 fn mistake_in(file: cli.File, message: Str) -> Failure { :bad_input("{file.text()}: {message}") }
 
-// Prints the ruling, and returns whether the run was accepted.
+// Prints the ruling or the account, and returns whether the run was accepted.
 fn judge(options: Options) -> Bool {
   course_text = read_file(options.course)
   course = punchcheck.read_course(course_text) catch e { fail mistake_in(options.course, e.text()) }
   run_text = read_file(options.run)
   run = punchcheck.read_run(run_text) catch e { fail mistake_in(options.run, e.text()) }
-  route = course.route(run.loop_orders) catch e { fail mistake_in(options.run, e.text()) }
 
-  ruling = route.check(run.punches)
-  io.with_stdout(add => add(punchcheck.explain(ruling, run.punches))) catch e {
+  {
+    if options.account { print_account(course, run) } else { print_ruling(course, run) }
+  } catch punchcheck.OrderError(e) {
+    fail mistake_in(options.run, e.text())
+  }
+}
+
+fn print_ruling(course: Course, run: Run) -> Bool {
+  ruling = course.route(run.loop_orders).check(run.punches)
+  print(punchcheck.explain(ruling, run.punches))
+  ruling is :accepted(_)
+}
+
+fn print_account(course: Course, run: Run) -> Bool {
+  account = punchcheck.account_for(course, run.loop_orders, run.punches)
+  print(punchcheck.explain_account(account, run.punches))
+  account.missing_count() == 0
+}
+
+fn print(report: Str) {
+  io.with_stdout(add => add(report)) catch e {
     fail Failure.lost_output("the output is incomplete: {e.text()}")
   }
-
-  ruling is :accepted(_)
 }
 
 fn report_error(exit_code: u8, message: Str) -> u8 {

@@ -50,6 +50,45 @@ test "a rejected run exits with 1" with scenarios {
   })
 }
 
+test "--account lists every missing visit of a rejected run, and exits with 1" with scenarios {
+  expected = """
+    REJECTED: 2 of 3 visits missing
+    Visit 1, control 31 (section 1, fixed order): never punched.
+    Visit 3, control 33 (section 1, fixed order): out of order, at punch 1.
+
+    visit  control  punch  requirement
+        1       31      -  section 1, fixed order
+        2       32      2  section 1, fixed order
+        3       33      -  section 1, fixed order
+
+    Punches not counted: 1 (control 33)
+
+    """
+  with_tool(() => {
+    write_file("course", "sequence 31 32 33")
+    write_file("run", "punches 33 32")
+    expect run_command(each("--account course run", "course run --account"))
+      == CommandResult { exit_code: 1, stdout: expected }
+  })
+}
+
+test "--account changes nothing for an accepted run or a bad file" with scenarios {
+  card = "punches 31 42 41 99 100 61 100 51 52 100"
+  (name, text, exit_code): (Text, Text, Int) = each(
+    ("run", "loops B A\n{card}", 0),
+    ("run", "loops B\n{card}", 2),
+    ("run", "loops B A\n{card}\npunches", 2),
+    ("course", "sequence 31 31", 2),
+  )
+  with_tool(() => {
+    write_file("course", "sequence 31\nany-order 41 42\nbutterfly 100\nloop A 51 52\nloop B 61")
+    write_file(name, text)
+    plain = run_command("course run")
+    expect plain.exit_code == exit_code and plain.stdout.is_empty() == (exit_code == 2)
+    expect run_command("--account course run") == plain
+  })
+}
+
 fn write_race(edit rng: random.Rng, race: Race, punches: [punchcheck.Control]) {
   write_file("course", lay_out(edit rng, course_lines(race.sections)).text)
   lines = run_lines(edit rng, race.loop_orders, punches)
@@ -66,10 +105,13 @@ test "a race that's written to files gets the ruling that it gets in code" (seed
     for punches in random_runs(edit rng, race).first_items(4) {
       write_race(edit rng, race, punches)
       ruling = assigned.check(punches)
-      expect run_command("course run") == CommandResult {
-        exit_code: if ruling is :accepted(_) { 0 } else { 1 },
-        stdout: punchcheck.explain(ruling, punches),
-      }
+      exit_code = if ruling is :accepted(_) { 0 } else { 1 }
+      expect run_command("course run")
+        == CommandResult { exit_code, stdout: punchcheck.explain(ruling, punches) }
+
+      account = punchcheck.account_for(punchcheck.Course(race.sections), race.loop_orders, punches)
+      expect run_command("--account course run")
+        == CommandResult { exit_code, stdout: punchcheck.explain_account(account, punches) }
     }
   })
 }
@@ -165,7 +207,7 @@ test "a file that isn't UTF-8 gives no ruling" with scenarios {
 test "the command needs both files" with scenarios {
   with_tool(() => {
     expect run_command("course").exit_code == 2
-    expect run_command("--help").stdout.contains("punchcheck COURSE RUN")
+    expect run_command("--help").stdout.contains("punchcheck [options] COURSE RUN")
   })
 }
 
