@@ -310,7 +310,7 @@ pub fn Course.route(self, loop_orders: [List<Text>]) -> Route fails OrderError {
 }
 
 // `index` says which butterfly this is, for an error.
-fn Butterfly.loops_in_order(self, order: [Text], index: Size) -> List<Loop> {
+internal fn Butterfly.loops_in_order(self, order: [Text], index: Size) -> List<Loop> {
   // A valid order is never refused.
   claim succeeds == is_valid_order(self, order)
 
