@@ -1,11 +1,14 @@
-// Gives a full account of a run: every visit that's missing, and why.
+// Gives a full account of a run: every visit that's missing and why, and any other loop orders
+// that the card fits.
 
-import ./course { Course, OrderError }
+import ./course { Course, OrderError, Section }
 import ./reading { Reading }
+import ./reorder { OtherOrder }
 import ./route { Control, Match, Visit }
 
-// `entries` has one for each of the runner's visits, in the route's order.
-pub data Account { entries: List<Entry> }
+// `entries` has one for each of the runner's visits, in the assigned route's order. If a rejected
+// card would have been accepted under other loop orders, `other_orders` has those that differ.
+pub data Account { entries: List<Entry>, other_orders: List<OtherOrder> }
 
 pub data Entry { visit: Visit, outcome: Outcome }
 
@@ -26,13 +29,41 @@ pub fn account_for(race_course: Course, loop_orders: [List<Text>], punches: [Con
 
   // An accepted run needs no search, however long it is.
   if assigned.check(punches) is :accepted(matches) {
-    return Account {
-      entries: matches.map(met => Entry { visit: met.visit, outcome: :met(met.punch) }),
-    }
+    entries = matches.map(met => Entry { visit: met.visit, outcome: :met(met.punch) })
+    return Account { entries, other_orders: [] }
   }
 
   best = reading.best_reading(assigned.visits, punches)
-  Account { entries: entries_for(assigned.visits, punches, best) }
+  other_orders = reorder.other_orders(race_course, loop_orders, punches)
+
+  // The search for other orders isn't proved, so what it finds is put to the real ruling.
+  if not other_orders.is_empty() {
+    shown = orders_as_shown(race_course.sections, loop_orders, other_orders)
+    if not is_accepted(race_course, shown, punches) {
+      panic("the card should fit the other orders")
+    }
+  }
+
+  Account { entries: entries_for(assigned.visits, punches, best), other_orders }
+}
+
+// Each butterfly's order, which is the one that's shown for its section, or else the assigned one.
+fn orders_as_shown(
+  sections: [Section],
+  assigned: [List<Text>],
+  shown: [OtherOrder],
+) -> List<List<Text>> {
+  var orders = copy assigned
+  for other in shown {
+    orders[sections[..other.section].count(section => section is :butterfly(_))] = other.fits
+  }
+
+  orders
+}
+
+fn is_accepted(race_course: Course, loop_orders: [List<Text>], punches: [Control]) -> Bool {
+  tried = race_course.route(loop_orders) catch _ { return false }
+  tried.check(punches) is :accepted(_)
 }
 
 // The visits that were met, in the route's order.

@@ -8,6 +8,7 @@ pub module
 import ./account
 import ./course
 import ./notation
+import ./reorder
 import ./report
 import ./route
 import ./rules  // It has only claims. Importing it makes every release prove them.
@@ -32,6 +33,7 @@ pub type Account = account.Account
 pub type Entry = account.Entry
 pub type Outcome = account.Outcome
 pub type Reason = account.Reason
+pub type OtherOrder = reorder.OtherOrder
 
 pub type Run = notation.Run
 pub type ReadError = notation.ReadError

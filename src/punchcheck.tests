@@ -52,3 +52,13 @@ test "a control may come again later in a sequence, or on another loop" {
 test "a loop order may come after the punches" {
   expect ruling_on("butterfly 100\nloop A 51", "punches 100 51 100\nloops A") is :accepted(_)
 }
+
+test "an account gives another loop order as values, and in words" {
+  race_course = read_course("sequence 31\nbutterfly 100\nloop A 51\nloop B 61")
+  punches: List<Control> = [31, 100, 51, 100, 61, 100]
+  run_account = account_for(race_course, [["B", "A"]], punches)
+  expect run_account.other_orders
+    == [OtherOrder { section: 1, fits: ["A", "B"], assigned: ["B", "A"] }]
+  expect explain_account(run_account, punches).lines()[1]
+    == "Section 2: the card fits loops A B, but B A was assigned."
+}

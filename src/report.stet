@@ -58,10 +58,15 @@ fn rejection(missing: Visit, matches: [Match], punches: [Control]) -> Text {
   text
 }
 
-// Counts the missing visits, and gives the reason for each.
+// Counts the missing visits, names any other loop orders that fit, and gives each visit's reason.
 fn full_rejection(run_account: Account) -> Text {
   var text =
     "REJECTED: {run_account.missing_count()} of {run_account.entries.size} visits missing\n"
+  for other in run_account.other_orders {
+    text.add("Section {other.section + 1}: the card fits loops {order_text(other.fits)}, ")
+    text.add("but {order_text(other.assigned)} was assigned.\n")
+  }
+
   for index, Entry { visit, outcome } in run_account.entries {
     :missing(reason) = outcome else continue
     text.add("Visit {index + 1}, control {visit.control} ({requirement(visit)}): ")
@@ -70,6 +75,8 @@ fn full_rejection(run_account: Account) -> Text {
 
   text
 }
+
+fn order_text(names: [Text]) -> Text { printf.replace_control_chars(names.join(" ")) }
 
 fn reason_text(reason: Reason) -> Text {
   match reason {

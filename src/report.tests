@@ -174,3 +174,50 @@ test "an account gives up a group's late control, unless that's a tie" {
     "Visit 5, control 32 (section 2, fixed order): out of order, at punch 3.",
   ]
 }
+
+test "an account says if the loops were run in another order, and still rejects the run" {
+  swapped = account_on(forest, "loops B A\npunches 31 41 42 100 51 52 100 61 100")
+  expect verdict_of(swapped) == [
+    "REJECTED: 2 of 9 visits missing",
+    "Section 3: the card fits loops A B, but B A was assigned.",
+    "Visit 5, control 61 (section 3, loop B): out of order, at punch 8.",
+    "Visit 6, control 100 (section 3, center, after loop B): out of order, at punch 9.",
+  ]
+  expect punches_of(swapped) == "1 2 3 4 - - 5 6 7"
+
+  incomplete = account_on(forest, "loops B A\npunches 41 42 100 51 52 100 61 100")
+  expect incomplete.starts_with("REJECTED: 3 of 9 visits missing\nVisit 1, ")
+}
+
+test "an account names each butterfly whose order would differ, and no other" {
+  course = "butterfly 100\nloop A 51\nloop B 61\nbutterfly 200\nloop C 71\nloop D 81\nloop E 71"
+  card = "punches 100 51 100 61 100 200 71 200 71 200 81 200"
+  expect verdict_of(account_on(course, "loops A B\nloops D E C\n{card}")) == [
+    "REJECTED: 2 of 12 visits missing",
+    "Section 2: the card fits loops E C D, but D E C was assigned.",
+    "Visit 7, control 81 (section 2, loop D): out of order, at punch 11.",
+    "Visit 11, control 71 (section 2, loop C): out of order, at punch 7.",
+  ]
+  expect verdict_of(account_on(course, "loops B A\nloops D E C\n{card}"))[1..3] == [
+    "Section 1: the card fits loops A B, but B A was assigned.",
+    "Section 2: the card fits loops E C D, but D E C was assigned.",
+  ]
+}
+
+test "six loops are tried in other orders, and seven aren't" {
+  six = "butterfly 100\nloop A 51\nloop B 52\nloop C 53\nloop D 54\nloop E 55\nloop F 56"
+  card = "punches 100 52 100 51 100 53 100 54 100 55 100 56 100"
+  expect verdict_of(account_on(six, "loops A B C D E F\n{card}"))[1]
+    == "Section 1: the card fits loops B A C D E F, but A B C D E F was assigned."
+
+  seven = account_on("{six}\nloop G 57", "loops A B C D E F G\n{card} 57 100")
+  expect seven.starts_with("REJECTED: 2 of 15 visits missing\nVisit ")
+}
+
+test "a loop's name in an account can't send commands to the terminal" {
+  course = "butterfly 100\nloop \u{1b}c 51\nloop B 61"
+  report = account_on(course, "loops B \u{1b}c\npunches 100 51 100 61 100")
+  expect report.lines()[1]
+    == "Section 1: the card fits loops \u{fffd}c B, but B \u{fffd}c was assigned."
+  expect not report.contains("\u{1b}")
+}

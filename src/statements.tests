@@ -4,7 +4,9 @@
 import random
 import ./account
 import ./course { Course }
-import ./races { Race, codes, random_controls, random_race, random_runs, steps_of }
+import ./races {
+  Race, codes, random_controls, random_race, random_runs, random_valid_run, steps_of,
+}
 import ./report
 import ./route { Control }
 
@@ -149,6 +151,28 @@ fn true_reason(control: Control, punches: [Control], counted: [Int]) -> Text {
   "out of order, at {noun} {listed.map(number => "{number}").join(", ")}"
 }
 
+// Returns the lines about loop order, after checking that the card is accepted under what they
+// show.
+fn true_order_lines(verdict: Str, race: Race, punches: [Control]) -> List<Text> {
+  var lines = List<Text>(), orders = List<List<Text>>()
+  for index, section in race.sections {
+    if section is not :butterfly(_) { continue }
+    assigned = race.loop_orders[orders.size]
+    opening = "Section {index + 1}: the card fits loops "
+    if verdict.lines().first_where(line => line.starts_with(opening)) is some(line) {
+      fits = line.trim_prefix(opening).cut(',').0.words().map(name => Text(name))
+      expect fits != assigned
+      lines.push("{opening}{fits.join(" ")}, but {assigned.join(" ")} was assigned.")
+      orders.push(fits)
+    } else {
+      orders.push(assigned)
+    }
+  }
+
+  expect lines.is_empty() or Course(race.sections).route(orders).check(punches) is :accepted(_)
+  lines
+}
+
 fn expect_true_account(text: Str, race: Race, punches: [Control]) {
   requirements = requirements_of(race)
   paragraphs = text.split_text("\n\n").list()
@@ -157,6 +181,7 @@ fn expect_true_account(text: Str, race: Race, punches: [Control]) {
 
   counted = rows.filter_map(row => row[2].to_int())
   var expected: List<Text> = ["REJECTED: {rows.size - counted.size} of {rows.size} visits missing"]
+  expected += true_order_lines(paragraphs[0], race, punches)
   for index, Requirement { control, description, .. } in requirements {
     shown = rows[index][2]
     expect rows[index].join(" ") == "{index + 1} {control} {shown} {description}"
@@ -177,7 +202,10 @@ test "all that an account says is true of the course and the card" (seed: u64) {
   var rng = random.new(seed)
   race = random_race(edit rng)
   race_course = Course(race.sections)
-  for punches in random_runs(edit rng, race) + [random_controls(edit rng, codes, rng.below(12))] {
+  var cards = random_runs(edit rng, race), as_run = copy race
+  for edit order in as_run.loop_orders { rng.shuffle(edit order) }
+  cards += [random_valid_run(edit rng, as_run), random_controls(edit rng, codes, rng.below(12))]
+  for punches in cards {
     text =
       report.explain_account(account.account_for(race_course, race.loop_orders, punches), punches)
     ruling = race_course.route(race.loop_orders).check(punches)
