@@ -54,3 +54,50 @@ expect_text out '130001        0  330001  section 3, center, after loop L1'
 sed '$s/ 1 0$//' run > short
 expect_exit 1 "$PROGRAM" course short
 expect_text out 'REJECTED: no punch for visit 130000, control 1 (section 3, loop L1)'
+
+# An accepted run needs no search, so its account is as cheap as its ruling.
+"$PROGRAM" course run > plain
+expect_exit 0 "$PROGRAM" --account course run
+cmp plain out
+expect_exit 3 sh -c '"$PROGRAM" --account course run >&-'
+
+# An account of 2,000 visits and 2,000 punches has two seconds, whatever the course is made of.
+expect_account() {
+  expect_exit 1 timeout 2 "$PROGRAM" --account course run
+  expect_text out "REJECTED: $1 of 2000 visits missing"
+}
+
+echo sequence $(seq 1 2000) > course
+echo punches $(seq 2000 -1 1) > run
+expect_account 1999
+
+echo any-order $(seq 2 2001) > course
+expect_account 1
+
+seq 1 1000 | sed 's/.*/any-order 31 32/' > course
+echo punches $(seq 1 1000 | sed 's/.*/31 99/') > run
+expect_account 1000
+
+# Each of 500 missing visits lists 500 punches that were out of order.
+echo sequence $(seq 1 500 | sed 's/.*/31 41/') $(seq 1 500 | sed 's/.*/32 33/') > course
+echo punches $(seq 1 500 | sed 's/.*/32 33/') $(seq 1 500 | sed 's/.*/31 99/') > run
+expect_account 1000
+
+# 153 butterflies of six loops, each run in the last of its 720 orders.
+# No loop keeps its place, so each butterfly has six visits missing.
+: > course
+: > run
+card=
+for center in $(seq 1001 1153); do
+  echo butterfly $center >> course
+  card="$card $center"
+  for n in 1 2 3 4 5 6; do
+    echo loop L$n $center$n >> course
+    card="$card $center$((7 - n)) $center"
+  done
+  echo loops L1 L2 L3 L4 L5 L6 >> run
+done
+echo sequence $(seq 1 11) >> course
+echo punches $card $(seq 1 11) >> run
+expect_account 918
+expect_text out 'Section 153: the card fits loops L6 L5 L4 L3 L2 L1, but L1 L2 L3 L4 L5 L6 was assigned.'
