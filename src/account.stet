@@ -4,7 +4,8 @@
 import ./course { Course, OrderError, Section }
 import ./reading { Reading }
 import ./reorder { OtherOrder }
-import ./route { Control, Match, Visit }
+import ./route { Control, Match, Route, Visit }
+import ./rules
 
 // `entries` has one for each of the runner's visits, in the assigned route's order. If a rejected
 // card would have been accepted under other loop orders, `other_orders` has those that differ.
@@ -21,10 +22,50 @@ pub type Reason =
   | out_of_order(punches: List<Size>)  // The uncounted punches at its control, without doubles.
   | no_fresh_punch                     // Each punch at its control counted, or was only a double.
 
+// Each visit's punch, or none if it's missing.
+pub spec fn Account.punches(self) -> [Size?] {
+  @entries.map(entry => if entry.outcome is :met(punch) { some(punch) } else { none })
+}
+
+pub spec fn is_best_for(account: Account, visits: [Visit], punches: [Control]) -> Bool {
+  account.entries.map(entry => entry.visit) == visits
+    and reading.is_valid_reading(visits, punches, account.punches())
+    and every other: Reading {
+      if reading.is_valid_reading(visits, punches, other) {
+        reading.missing_in(account.punches()) <= reading.missing_in(other)
+      }
+    }
+}
+
 // Accounts for each of a runner's visits, so that as few as possible are missing. `loop_orders` are
 // the assigned ones, as for `Course.route`.
 pub fn account_for(race_course: Course, loop_orders: [List<Text>], punches: [Control]) -> Account
     fails OrderError {
+  // A runner with valid loop orders always gets an account, and nobody else does.
+  claim succeeds == course.are_valid_orders(race_course.sections, loop_orders)
+
+  // It lists the assigned route's visits, and no valid reading of the card has fewer missing.
+  claim if succeeds {
+    is_best_for(result, race_course.route(loop_orders).visits, punches)
+  }
+
+  // Nothing is missing exactly when the run is accepted, and then the punches are the ruling's.
+  claim if succeeds {
+    match race_course.route(loop_orders).check(punches) {
+      :accepted(matches) => result.missing_count() == 0
+        and result.punches() == matches.map(met => some(met.punch))
+        and result.other_orders.is_empty()
+      :rejected(_, _) => result.missing_count() > 0
+    }
+  }
+
+  // Other loop orders are shown only if the card would be accepted under them.
+  claim if succeeds and not result.other_orders.is_empty() {
+    race_course.route(orders_as_shown(race_course.sections, loop_orders, result.other_orders))
+        .check(punches)
+      is :accepted(_)
+  }
+
   assigned = race_course.route(loop_orders)
 
   // An accepted run needs no search, however long it is.
@@ -33,10 +74,12 @@ pub fn account_for(race_course: Course, loop_orders: [List<Text>], punches: [Con
     return Account { entries, other_orders: [] }
   }
 
+  proof rules.no_visit_is_doubled(race_course, loop_orders)
   best = reading.best_reading(assigned.visits, punches)
-  other_orders = reorder.other_orders(race_course, loop_orders, punches)
+  proof full_reading_is_accepted(assigned, punches, best)
 
   // The search for other orders isn't proved, so what it finds is put to the real ruling.
+  other_orders = reorder.other_orders(race_course, loop_orders, punches)
   if not other_orders.is_empty() {
     shown = orders_as_shown(race_course.sections, loop_orders, other_orders)
     if not is_accepted(race_course, shown, punches) {
@@ -75,7 +118,11 @@ pub fn Account.matches(self) -> List<Match> {
 }
 
 // The number of visits that are missing, which is 0 exactly when the run is accepted.
-pub fn Account.missing_count(self) -> Int { @entries.count(entry => entry.outcome is :missing(_)) }
+pub fn Account.missing_count(self) -> Int {
+  claim result == reading.missing_in(@punches())
+
+  @entries.count(entry => entry.outcome is :missing(_))
+}
 
 fn entries_for(visits: [Visit], punches: [Control], chosen: Reading) -> List<Entry> {
   counted = Set.of(chosen.filter_map(punch => punch))
@@ -98,4 +145,13 @@ fn reason_for(control: Control, punches: [Control], counted: Set<Size>) -> Reaso
   }
 
   if uncounted.is_empty() { :no_fresh_punch } else { :out_of_order(uncounted) }
+}
+
+proof fn full_reading_is_accepted(assigned: Route, punches: [Control], chosen: Reading) {
+  require reading.is_valid_reading(assigned.visits, punches, chosen)
+  claim if reading.missing_in(chosen) == 0 { assigned.check(punches) is :accepted(_) }
+
+  if reading.missing_in(chosen) == 0 {
+    prove route.satisfies(assigned.visits, punches, chosen.map(punch => punch else 0))
+  }
 }

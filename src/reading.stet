@@ -4,36 +4,69 @@
 // reading gives each stage one stretch of the card in turn, and meets those of the stage's visits
 // whose controls were punched in that stretch. So what has to be chosen is where each stretch ends.
 
+part proofs/reading
+
 import ./route { Control, Visit }
+import ./rules
 
 // The index of a punch for each visit, or none if the visit is missing.
 pub type Reading = List<Size?>
 
-// Returns the reading with the fewest missing visits. If several tie, it's the one that meets the
-// first visit where they differ, and each visit gets its earliest possible punch. No group may list
-// a control twice.
-pub fn best_reading(visits: [Visit], punches: [Control]) -> Reading {
-  bounds = stage_bounds(visits)
-  stages = bounds.size - 1
+// Each punch is at its visit's control, none counts twice, and they're in the route's order, except
+// within one free-order group.
+pub spec fn is_valid_reading(visits: [Visit], punches: [Control], reading: [Size?]) -> Bool {
+  reading.size == visits.size
+    and every i in 0..reading.size {
+      if reading[i] is some(at) { at < punches.size and punches[at] == visits[i].control }
+    }
+    and every later in 0..reading.size {
+      every earlier in 0..later {
+        if reading[earlier] is some(a) and reading[later] is some(b) {
+          a != b and (a < b or route.in_one_group(visits[earlier], visits[later]))
+        }
+      }
+    }
+}
 
-  // `scores[stage][start]` is the most visits that can be met from that stage on, with the punches
-  // from `start` on.
-  var scores = List.filled(stages + 1, List<Int>())
-  scores[stages] = List.filled(punches.size + 1, 0)
-  for stage in reverse 0..stages {
-    scores[stage] =
-      score_stage(visits[bounds[stage]..bounds[stage + 1]], punches, scores[stage + 1])
+pub spec fn missing_in(reading: [Size?]) -> Int { reading.count(punch => punch is none) }
+
+// Returns the reading with the fewest missing visits. If several tie, it's the one that meets the
+// first visit where they differ, and each visit gets its earliest possible punch.
+pub fn best_reading(visits: [Visit], punches: [Control]) -> Reading {
+  proved require route.groups_are_unbroken(visits), rules.groups_have_no_repeats(visits)
+  claim is_valid_reading(visits, punches, result)
+  claim every other: Reading {
+    if is_valid_reading(visits, punches, other) { missing_in(result) <= missing_in(other) }
   }
 
-  var reading = List<Size?>(), start: Size = 0
-  for stage in 0..stages {
-    members = visits[bounds[stage]..bounds[stage + 1]]
-    chosen = read_stage(members, punches, start, scores[stage][start], scores[stage + 1])
-    for punch in chosen {
-      if punch is some(at) { start = max(start, at + 1) }
-    }
+  claim never panics
+  claim terminates
 
+  bounds = stage_bounds(visits)
+  scores = score_stages(visits, punches, bounds)
+
+  var reading = List<Size?>(), start: Size = 0
+  for stage in 0..bounds.size - 1 {
+    // The reading so far keeps the rules, and can still reach the best score.
+    invariant is_valid_reading(visits[..bounds[stage]], punches, reading)
+    invariant start <= punches.size and are_before(reading, start)
+    invariant met_in(reading) + scores[stage][start] >= scores[0][0]
+
+    members = visits[bounds[stage]..bounds[stage + 1]]
+    prove is_stage(visits, bounds[stage], bounds[stage + 1])
+    prove are_scores(members, punches, scores[stage + 1], scores[stage])
+    chosen = read_stage(members, punches, start, scores[stage][start], scores[stage + 1])
+    proof stage_extends(visits, punches, bounds[stage], bounds[stage + 1], reading, chosen, start)
+    start = end_of(chosen, start)
     reading += chosen
+  }
+
+  prove every other: Reading {
+    if is_valid_reading(visits, punches, other) { missing_in(reading) <= missing_in(other) }
+  } by {
+    no_reading_beats_scores(visits, punches, bounds, scores, other, 0, 0)
+    met_and_missing(other)
+    met_and_missing(reading)
   }
 
   reading
@@ -41,35 +74,112 @@ pub fn best_reading(visits: [Visit], punches: [Control]) -> Reading {
 
 // Returns the index of each stage's first visit, and then the number of visits.
 fn stage_bounds(visits: [Visit]) -> List<Size> {
+  proved require route.groups_are_unbroken(visits)
+  claim are_stage_bounds(visits, result)
+
   var bounds: List<Size> = [0]
   for end in 1..visits.size + 1 {
+    invariant bounds.size > 0 and bounds[0] == 0 and bounds[bounds.size - 1] < end
+    invariant every i in 0..bounds.size - 1 { is_stage(visits, bounds[i], bounds[i + 1]) }
+    invariant end <= visits.size or bounds[bounds.size - 1] == visits.size
+    invariant every i in bounds[bounds.size - 1] + 1..min(end, visits.size) {
+      route.in_one_group(visits[bounds[bounds.size - 1]], visits[i])
+    }
+
     if end == visits.size or not visits[end].shares_group_with(visits[end - 1]) { bounds.push(end) }
   }
 
   bounds
 }
 
+// The score at `[stage][start]` is the most visits that can be met from that stage on, with the
+// punches from `start` on.
+fn score_stages(visits: [Visit], punches: [Control], bounds: [Size]) -> List<List<Int>> {
+  proved require are_stage_bounds(visits, bounds), rules.groups_have_no_repeats(visits)
+  claim are_scores_from(visits, punches, bounds, result, 0)
+
+  stages = bounds.size - 1
+  var scores = List.filled(stages + 1, List<Int>())
+  scores[stages] = List.filled(punches.size + 1, 0)
+  for stage in reverse 0..stages {
+    invariant are_scores_from(visits, punches, bounds, scores, stage)
+    invariant every score in scores[stage] { 0 <= score <= visits.size - bounds[stage] }
+
+    prove is_stage(visits, bounds[stage], bounds[stage + 1])
+    members = visits[bounds[stage]..bounds[stage + 1]]
+    scores[stage] = score_stage(members, punches, scores[stage + 1])
+  }
+
+  scores
+}
+
 // Works out a stage's scores from `later`, which are those of the next stage.
 fn score_stage(stage: [Visit], punches: [Control], later: [Int]) -> List<Int> {
-  // `totals[end]` is the score if the stage's stretch runs from `start` up to `end`.
+  proved require has_no_repeats(stage), later.size == punches.size + 1
+  proved require every score in later { 0 <= score <= Size.max_items() }
+  claim are_scores(stage, punches, later, result)
+
   var scores = copy later, totals = copy later
   for start in reverse 0..punches.size {
+    invariant scores.size == later.size and totals.size == later.size
+    invariant every at in start..punches.size + 1 {
+      is_score(stage, punches, later, at, scores[at])
+    }
+
+    invariant every at in start..punches.size { scores[at] >= scores[at + 1] }
+
+    // `totals[end]` is the score if the stage's stretch runs from `start` up to `end`.
+    invariant every end in 0..punches.size + 1 {
+      totals[end] == met_between(stage, punches, start, end) + later[end]
+    }
+
+    spec before = totals
     var best = max(scores[start + 1], later[start])
     control = punches[start]
     if stage.any(visit => visit.control == control) {
       // This punch meets one more visit in each stretch that stops short of the control's next
       // punch. Those gaps don't overlap, so each control costs one pass over the card in all.
-      for end in start + 1..punches.size + 1 {
-        totals[end] += 1
-        best = max(best, totals[end])
-        if punches.get(end) == control { break }
-      }
+      best = max(best, raise(edit totals, start + 1, first_punch(punches, control, start + 1)))
     }
 
+    prove every end in 0..punches.size + 1 {
+      totals[end] == met_between(stage, punches, start, end) + later[end]
+    } by {
+      stretch_grows(stage, punches, start, end)
+    }
+
+    prove every end in 0..start + 1 { met_between(stage, punches, start, end) == 0 }
+    prove every end in start + 1..punches.size + 1 { before[end] <= scores[start + 1] }
+    prove any end in start + 1..punches.size + 1 { before[end] == scores[start + 1] }
+    prove every end in start..punches.size + 1 { totals[end] <= best }
+    prove any end in start..punches.size + 1 { totals[end] == best }
+    prove is_score(stage, punches, later, start, best)
     scores[start] = best
   }
 
   scores
+}
+
+// Adds one to each of the totals from `first` to `last`, and returns the highest of those.
+fn raise(edit totals: List<Int>, first: Size, last: Size) -> Int {
+  proved require first <= last < totals.size, every total in totals { total < Int.max_value() }
+  claim totals.size == (old totals).size
+    and every at in 0..totals.size { totals[at] == (old totals)[at] + Int(first <= at <= last) }
+  claim every at in first..last + 1 { totals[at] <= result }
+  claim any at in first..last + 1 { totals[at] == result }
+
+  var highest = totals[first] + 1
+  for at in first..last + 1 {
+    invariant totals.size == (old totals).size
+      and every i in 0..totals.size { totals[i] == (old totals)[i] + Int(first <= i < at) }
+    invariant every i in first..at { totals[i] <= highest }
+    invariant any i in first..last + 1 { (old totals)[i] + 1 == highest }
+
+    totals[at] += 1
+    highest = max(highest, totals[at])
+  }
+
+  highest
 }
 
 // Gives the stage's visits their punches from the longest stretch that still reaches `score`. A
@@ -81,15 +191,60 @@ fn read_stage(
   score: Int,
   later: [Int],
 ) -> Reading {
-  firsts = stage.map(visit => first_punch(punches, visit.control, start))
-  var end = punches.size
-  while firsts.count(first => first < end) + later[end] != score { end -= 1 }
+  proved require is_score(stage, punches, later, start, score), never_rises(later)
+  claim result.size == stage.size and every i in 0..result.size {
+    if result[i] is some(at) {
+      start <= at < punches.size and punches[at] == stage[i].control
+    }
+  }
 
-  firsts.map(first => if first < end { some(first) } else { none })
+  claim just_past(result, start) <= punches.size
+    and met_in(result) + later[just_past(result, start)] >= score
+
+  firsts = stage.map(visit => first_punch(punches, visit.control, start))
+  prove every end in start..punches.size + 1 {
+    firsts.count(first => first < end) == met_between(stage, punches, start, end)
+  } by {
+    firsts_count(stage, punches, firsts, start, end)
+  }
+
+  var end = punches.size
+  while firsts.count(first => first < end) + later[end] != score {
+    invariant start <= end <= punches.size
+    invariant any at in start..end + 1 {
+      met_between(stage, punches, start, at) + later[at] == score
+    }
+
+    decreases end
+
+    end -= 1
+  }
+
+  chosen = firsts.map(first => if first < end { some(first) } else { none })
+  prove met_in(chosen) == firsts.count(first => first < end)
+  prove just_past(chosen, start) <= end
+  chosen
+}
+
+// Returns the index just past the latest of the chosen punches, or `start` if there are none.
+fn end_of(chosen: [Size?], start: Size) -> Size {
+  proved require are_before(chosen, Size.max_items())
+  claim result == just_past(chosen, start)
+
+  var end = start
+  for index, punch in chosen {
+    invariant end == just_past(chosen[..index], start)
+
+    if punch is some(at) { end = max(end, at + 1) }
+  }
+
+  end
 }
 
 // Returns the first punch at the control from `start` on, or else the number of punches.
 fn first_punch(punches: [Control], control: Control, start: Size) -> Size {
+  claim is_first_punch(punches, control, start, result)
+
   for at in start..punches.size {
     if punches[at] == control { return at }
   }

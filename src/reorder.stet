@@ -28,6 +28,8 @@ pub fn other_orders(
   loop_orders: [List<Text>],
   punches: [Control],
 ) -> List<OtherOrder> {
+  claim if course.are_valid_orders(race_course.sections, loop_orders) { succeeds }
+
   parts = parts_of(race_course, loop_orders)
 
   // Each part has to be done before the punch at its deadline, for the rest of the card to fit.
@@ -60,8 +62,12 @@ pub fn other_orders(
 const no_room = "a part that begins by its latest start can be done by its deadline"
 
 fn parts_of(race_course: Course, loop_orders: [List<Text>]) -> List<Part> {
+  claim if course.are_valid_orders(race_course.sections, loop_orders) { succeeds }
+
   var parts = List<Part>(), butterfly_index: Size = 0
   for index, section in race_course.sections {
+    invariant butterfly_index == course.butterflies_before(race_course.sections, index)
+
     match section {
       :sequence(controls) => parts.push(:sequence(controls))
       :any_order(controls) => parts.push(:group(controls))
