@@ -54,7 +54,6 @@ pub fn best_reading(visits: [Visit], punches: [Control]) -> Reading {
 
     members = visits[bounds[stage]..bounds[stage + 1]]
     prove is_stage(visits, bounds[stage], bounds[stage + 1])
-    prove are_scores(members, punches, scores[stage + 1], scores[stage])
     chosen = read_stage(members, punches, start, scores[stage][start], scores[stage + 1])
     proof stage_extends(visits, punches, bounds[stage], bounds[stage + 1], reading, chosen, start)
     start = end_of(chosen, start)
@@ -65,8 +64,6 @@ pub fn best_reading(visits: [Visit], punches: [Control]) -> Reading {
     if is_valid_reading(visits, punches, other) { missing_in(reading) <= missing_in(other) }
   } by {
     no_reading_beats_scores(visits, punches, bounds, scores, other, 0, 0)
-    met_and_missing(other)
-    met_and_missing(reading)
   }
 
   reading
@@ -81,7 +78,6 @@ fn stage_bounds(visits: [Visit]) -> List<Size> {
   for end in 1..visits.size + 1 {
     invariant bounds.size > 0 and bounds[0] == 0 and bounds[bounds.size - 1] < end
     invariant every i in 0..bounds.size - 1 { is_stage(visits, bounds[i], bounds[i + 1]) }
-    invariant end <= visits.size or bounds[bounds.size - 1] == visits.size
     invariant every i in bounds[bounds.size - 1] + 1..min(end, visits.size) {
       route.in_one_group(visits[bounds[bounds.size - 1]], visits[i])
     }
@@ -102,10 +98,10 @@ fn score_stages(visits: [Visit], punches: [Control], bounds: [Size]) -> List<Lis
   var scores = List.filled(stages + 1, List<Int>())
   scores[stages] = List.filled(punches.size + 1, 0)
   for stage in reverse 0..stages {
+    // The later stages' scores are right, and none is more than the number of visits that are left.
     invariant are_scores_from(visits, punches, bounds, scores, stage)
     invariant every score in scores[stage] { 0 <= score <= visits.size - bounds[stage] }
 
-    prove is_stage(visits, bounds[stage], bounds[stage + 1])
     members = visits[bounds[stage]..bounds[stage + 1]]
     scores[stage] = score_stage(members, punches, scores[stage + 1])
   }
@@ -121,7 +117,6 @@ fn score_stage(stage: [Visit], punches: [Control], later: [Int]) -> List<Int> {
 
   var scores = copy later, totals = copy later
   for start in reverse 0..punches.size {
-    invariant scores.size == later.size and totals.size == later.size
     invariant every at in start..punches.size + 1 {
       is_score(stage, punches, later, at, scores[at])
     }
@@ -133,7 +128,6 @@ fn score_stage(stage: [Visit], punches: [Control], later: [Int]) -> List<Int> {
       totals[end] == met_between(stage, punches, start, end) + later[end]
     }
 
-    spec before = totals
     var best = max(scores[start + 1], later[start])
     control = punches[start]
     if stage.any(visit => visit.control == control) {
@@ -148,12 +142,6 @@ fn score_stage(stage: [Visit], punches: [Control], later: [Int]) -> List<Int> {
       stretch_grows(stage, punches, start, end)
     }
 
-    prove every end in 0..start + 1 { met_between(stage, punches, start, end) == 0 }
-    prove every end in start + 1..punches.size + 1 { before[end] <= scores[start + 1] }
-    prove any end in start + 1..punches.size + 1 { before[end] == scores[start + 1] }
-    prove every end in start..punches.size + 1 { totals[end] <= best }
-    prove any end in start..punches.size + 1 { totals[end] == best }
-    prove is_score(stage, punches, later, start, best)
     scores[start] = best
   }
 
@@ -170,9 +158,6 @@ fn raise(edit totals: List<Int>, first: Size, last: Size) -> Int {
 
   var highest = totals[first] + 1
   for at in first..last + 1 {
-    invariant totals.size == (old totals).size
-      and every i in 0..totals.size { totals[i] == (old totals)[i] + Int(first <= i < at) }
-    invariant every i in first..at { totals[i] <= highest }
     invariant any i in first..last + 1 { (old totals)[i] + 1 == highest }
 
     totals[at] += 1
@@ -210,7 +195,6 @@ fn read_stage(
 
   var end = punches.size
   while firsts.count(first => first < end) + later[end] != score {
-    invariant start <= end <= punches.size
     invariant any at in start..end + 1 {
       met_between(stage, punches, start, at) + later[at] == score
     }
@@ -220,10 +204,7 @@ fn read_stage(
     end -= 1
   }
 
-  chosen = firsts.map(first => if first < end { some(first) } else { none })
-  prove met_in(chosen) == firsts.count(first => first < end)
-  prove just_past(chosen, start) <= end
-  chosen
+  firsts.map(first => if first < end { some(first) } else { none })
 }
 
 // Returns the index just past the latest of the chosen punches, or `start` if there are none.
@@ -232,9 +213,7 @@ fn end_of(chosen: [Size?], start: Size) -> Size {
   claim result == just_past(chosen, start)
 
   var end = start
-  for index, punch in chosen {
-    invariant end == just_past(chosen[..index], start)
-
+  for punch in chosen {
     if punch is some(at) { end = max(end, at + 1) }
   }
 

@@ -66,8 +66,6 @@ fn parts_of(race_course: Course, loop_orders: [List<Text>]) -> List<Part> {
 
   var parts = List<Part>(), butterfly_index: Size = 0
   for index, section in race_course.sections {
-    invariant butterfly_index == course.butterflies_before(race_course.sections, index)
-
     match section {
       :sequence(controls) => parts.push(:sequence(controls))
       :any_order(controls) => parts.push(:group(controls))

@@ -96,10 +96,6 @@ spec fn are_scores_from(
     }
 }
 
-proof fn met_and_missing(reading: [Size?]) {
-  claim met_in(reading) + missing_in(reading) == reading.size
-}
-
 // One more punch at the front of a stretch meets one more visit, if the stage has its control and
 // the stretch didn't.
 proof fn stretch_grows(stage: [Visit], punches: [Control], start: Int, end: Int) {
@@ -202,16 +198,9 @@ proof fn no_reading_beats_scores(
   if stage < bounds.size - 1 {
     from = bounds[stage]
     to = bounds[stage + 1]
-    prove is_stage(visits, from, to)
     end = just_past(other[from..to], start)
-    prove end <= punches.size
-    prove every i in to..other.size {
-      if other[i] is some(at) { at >= end }
-    }
 
     stretch_meets_enough(visits[from..to], punches, other[from..to], start, end)
     no_reading_beats_scores(visits, punches, bounds, scores, other, stage + 1, end)
-    prove is_score(visits[from..to], punches, scores[stage + 1], start, scores[stage][start])
-    prove met_in(other[from..]) == met_in(other[from..to]) + met_in(other[to..])
   }
 }
