@@ -27,8 +27,9 @@ pub fn explain_account(run_account: Account, punches: [Control]) -> Text {
   ])
 }
 
-fn join_paragraphs(paragraphs: [Text]) -> Text {
-  paragraphs.filter(paragraph => not paragraph.is_empty()).join("\n")
+fn join_paragraphs(take paragraphs: List<Text>) -> Text {
+  paragraphs.retain(paragraph => not paragraph.is_empty())
+  paragraphs.join("\n")
 }
 
 // Names the missing visit, and says why no punch at its control could count for it.
