@@ -2,7 +2,8 @@
 
 A Stet library, with a small command, that checks an orienteer's punches against a course of fixed
 sequences, free-order groups and butterfly loops. An accepted run shows which punch satisfied each
-visit, and a rejected one names the first visit that couldn't be met.
+visit, and a rejected one names the first visit that couldn't be met. On request, it gives a full
+account of every visit that's missing.
 
 ## The command
 
@@ -68,6 +69,48 @@ Two mistakes can go unnoticed. A file has no closing line, so one that was cut s
 as if it were whole. And a card whose codes are pasted twice on one line reads as one card with
 repeated punches, so `punches 32 31 32 31` passes `sequence 31 32`.
 
+### A full account
+
+With `--account`, a rejection lists every missing visit. An accepted run, the exit codes and the
+refusal of bad files are the same as without it.
+```
+$ tmp/main --account examples/forest.course examples/cleo.run
+REJECTED: 2 of 9 visits missing
+Section 3: the card fits loops A B, but B A was assigned.
+Visit 5, control 61 (section 3, loop B): out of order, at punch 8.
+Visit 6, control 100 (section 3, center, after loop B): out of order, at punch 9.
+
+visit  control  punch  requirement
+    1       31      1  section 1, fixed order
+    2       41      2  section 2, any order
+    3       42      3  section 2, any order
+    4      100      4  section 3, center, on arrival
+    5       61      -  section 3, loop B
+    6      100      -  section 3, center, after loop B
+    7       51      5  section 3, loop A
+    8       52      6  section 3, loop A
+    9      100      7  section 3, center, after loop A
+
+Punches not counted: 8 (control 61), 9 (control 100)
+```
+The account reads the card so that as few visits as possible are missing, and NOTES.md says how ties
+are settled. So its first missing visit may come before the one that the plain ruling names. Each
+missing visit gets the first of these reasons that applies:
+- `never punched`: the card has no punch at that control.
+- `out of order`, with the uncounted punches at that control. A punch with the same code as the one
+  just before it is only a double punch, and is left out.
+- `no fresh punch`.
+
+If the whole card would have been accepted under other loop orders, there's a line for each
+butterfly whose order would differ. The run stays rejected, and its missing visits are those of the
+assigned order. A butterfly with more than six loops is tried only in its assigned order.
+
+The time and the memory for a rejected run's account both grow with the number of visits times the
+number of punches. The search takes 8 bytes for each such pair, where a whole group counts as one
+visit. With 2,000 of each, an account takes about 0.05 seconds and 32 MB, and with 20,000 of each
+about 3 seconds and 3 GB. No limit is set, so a much larger one can run out of memory. An accepted
+run needs no search, and costs about what its plain ruling does.
+
 ## The library
 
 Add this project's src folder to yours with `stet add PATH/src race/punchcheck`.
@@ -98,16 +141,21 @@ punches and sections from 0, so `met.punch` is an index into your own list, and 
 from 1. `read_course`, `read_run` and `explain` read the command's files and word its report.
 src/punchcheck.stet lists the whole interface.
 
+`account_for(course, loop_orders, punches)` returns an `Account`, and fails as `route` does. Its
+`entries` have each visit with its punch, or the reason that it's missing, and `other_orders` has any
+other loop orders that fit. `missing_count()` is 0 exactly when the run is accepted, and
+`explain_account` words the report.
+
 A check takes time in proportion to the number of punches times the size of the largest group. A
 group of 1,000 controls takes about a millisecond, and one of 100,000 about two seconds.
 
 ## What's proved, and what's tested
 
 The proofs begin at a course's sections, a runner's loop orders and their punches, as values in the
-library. They end at the `Ruling`. The files before that and the report after it are only tested,
-apart from one rule. It's proved that a run file is read only if exactly one of its lines is a
-`punches` line, and that the run's punches are that line's. Splitting a file into lines and words,
-and reading its codes, are only tested.
+library. They end at the `Ruling` or the `Account`. The files before that and the report after it
+are only tested, apart from one rule. It's proved that a run file is read only if exactly one of its
+lines is a `punches` line, and that the run's punches are that line's. Splitting a file into lines
+and words, and reading its codes, are only tested.
 
 Proved, for every course, loop orders and punches:
 - A course is refused exactly when it has one of the flaws that NOTES.md lists, and the refusal
@@ -131,7 +179,13 @@ Proved, for every course, loop orders and punches:
 - A rejection names the first visit that can't be met along with those before it, however the
   punches are read. That visit is in the first section that the runner didn't complete. Every punch
   at its control has already counted, or came before the punch for a visit that has to come first.
-- `Course(...)`, `route` and `check` always end, and never panic, given enough memory.
+- An account is refused exactly when the loop orders are. Otherwise it lists all the route's visits.
+  Its punches are at the right controls and in a valid order, none counts twice, and no other such
+  reading of the card has fewer missing visits.
+- An account has no missing visit exactly when the run is accepted. It then has the ruling's own
+  punches, and no other loop orders.
+- `Course(...)`, `route` and `check` always end, and never panic, given enough memory. So does the
+  search for an account's reading.
 
 Only tested:
 - Reading the files. Drawn courses and runs are written in varied layouts, and have to read back the
@@ -139,10 +193,20 @@ Only tested:
   line.
 - The report. On drawn races, each of its rows, punch numbers and reasons is checked against the
   course and the card.
+- How an account settles ties, and that its punches are the earliest. On short drawn races, it's
+  compared with a model that ranks every valid reading.
+- The reason for each missing visit.
+- That other loop orders are found whenever some fit, and which are chosen. They're compared with a
+  model that tries every choice of orders.
 - Which flaw or mistake a refusal names, its control and loop, and its wording.
-- The command, its exit codes, and its handling of very large files.
+- The command, its exit codes, its handling of very large files, and that an account of 2,000 visits
+  and punches takes under two seconds.
 
 Rulings on drawn races are also compared with a model that tries every valid order.
 
-Checked at run time: a `Control` can't be negative. Code that makes one from a negative number
-panics, and `Control.of` returns none for it.
+Checked at run time:
+- A `Control` can't be negative. Code that makes one from a negative number panics, and `Control.of`
+  returns none for it.
+- Other loop orders are shown only if the card would be accepted under them, with the other
+  butterflies as assigned. On every call that finds some, `check` rules on the card under those
+  orders, and `account_for` panics if it's rejected. It's proved that this check is never skipped.
