@@ -142,8 +142,8 @@ from 1. `read_course`, `read_run` and `explain` read the command's files and wor
 src/punchcheck.stet lists the whole interface.
 
 `account_for(course, loop_orders, punches)` returns an `Account`, and fails as `route` does. Its
-`entries` have each visit with its punch, or the reason that it's missing, and `other_orders` has any
-other loop orders that fit. `missing_count()` is 0 exactly when the run is accepted, and
+`entries` have each visit with its punch, or the reason that it's missing, and `other_orders` has
+any other loop orders that fit. `missing_count()` is 0 exactly when the run is accepted, and
 `explain_account` words the report.
 
 A check takes time in proportion to the number of punches times the size of the largest group. A
