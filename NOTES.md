@@ -1,7 +1,12 @@
 # Notes
 
 ## Open questions about the spec
-None.
+- **May one code stand for two controls?** The crew could move a unit from one control to another,
+  which gives `spare 33 for 32` on a course that has control 33, or `spare 132 for 32` along with
+  `spare 132 for 33`. A card doesn't say where the unit stood when it was punched. Reading the code
+  as one of the controls would reject runners who visited the other (rule 1), and reading it as
+  either would let a double punch pass for a visit to both (rules 2 and 5). So we refuse the course
+  at that spare's line. Allowing it would take the times of the punches, and of the move.
 
 ## Rules that must always hold
 1. If I made every required visit in a valid order, I'm accepted, whatever stray or repeated
@@ -18,6 +23,9 @@ None.
     own punches.
 11. A loop order is shown only if the card really would be accepted under the orders shown, with the
     other butterflies as assigned.
+12. It makes no difference to whether I'm accepted which of a control's units I punched.
+13. A course without spares gets the same rulings and accounts as it did before there were spares,
+    and as fast.
 
 ## Other rules
 - A plain ruling names the first visit that can't be met together with those before it, however the
@@ -48,6 +56,13 @@ None.
   `any-order 31 32` / `sequence 31` is a valid course, and needs three punches at 31.
 - A refusal points to the first flawed section. A clash between two sections is a flaw of the later
   one, and is named only if that section has no flaw of its own.
+- A punch with a spare's code is a punch at that spare's control, in every rule here. So a punch at
+  a control's own unit and one at its spare, in a row, are a double punch.
+- A spare is refused if its control isn't on the course, if its code is another control of the
+  course, or if an earlier spare gives its code to another control. The refusal points to the first
+  such spare, and only if the sections have no flaw.
+- A spare with its control's own code, as in `spare 32 for 32`, changes nothing. Punches with that
+  code aren't listed as made at a spare unit.
 - A butterfly with n loops needs n + 1 punches at its center.
 - A loop's controls are in fixed order. Its name is case-sensitive, and in a file is one word.
 - A run file has exactly one `punches` line. A second, even with no codes, is reported with its line
