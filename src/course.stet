@@ -3,6 +3,7 @@
 part spec/course
 
 import ./route { Control, Route, Visit }
+import ./spares { Spare, Spares }
 
 // One part of a course. A runner has to finish each section before starting the next.
 pub type Section =
@@ -17,11 +18,14 @@ pub data Butterfly { center: Control, loops: List<Loop> }
 pub data Loop { name: Text, controls: List<Control> }
 
 // A course that has been checked for flaws.
-pub type Course { pub readonly sections: List<Section> }
+pub type Course { pub readonly sections: List<Section>, pub readonly spares: Spares }
   claim is_valid_course(@sections)
 
-// Why a course was refused. `section` is an index into its sections.
-pub type CourseError = no_sections | flawed(section: Size, flaw: Flaw)
+// Why a course was refused. `section` is an index into its sections, and `spare` into its spares.
+pub type CourseError =
+  | no_sections
+  | flawed(section: Size, flaw: Flaw)
+  | flawed_spare(spare: Size, flaw: SpareFlaw)
 
 pub type Flaw =
   | no_controls
@@ -33,6 +37,11 @@ pub type Flaw =
   | doubled_in_group(control: Control)
   | doubled_in_loop(name: Text, control: Control)
   | doubled_across_sections(control: Control)  // The section before this one ends where it begins.
+
+pub type SpareFlaw =
+  | unknown_control(control: Control)
+  | code_on_course(code: Control)                // It's the code of another control's own unit.
+  | code_taken(code: Control, control: Control)  // An earlier spare gives it to this other control.
 
 // Why a runner's loop orders were refused. `butterfly` is an index into those orders.
 pub type OrderError =
@@ -46,6 +55,7 @@ CourseError is Shown {
     match self {
       :no_sections => "the course has no controls"
       :flawed(section, flaw) => "section {section + 1}: {flaw}"
+      :flawed_spare(spare, flaw) => "spare {spare + 1}: {flaw}"
     }
   }
 }
@@ -63,6 +73,16 @@ Flaw is Shown {
       :doubled_in_loop(name, control) => "loop {name} lists control {control} twice in a row"
       :doubled_across_sections(control) =>
         "the section begins at control {control}, where the one before it ends"
+    }
+  }
+}
+
+SpareFlaw is Shown {
+  fn text(self) -> Text {
+    match self {
+      :unknown_control(control) => "control {control} isn't on the course"
+      :code_on_course(code) => "code {code} is already another control of the course"
+      :code_taken(code, control) => "code {code} is already a spare for control {control}"
     }
   }
 }
@@ -135,7 +155,8 @@ pub spec fn ends_at(section: Section) -> Control? {
   }
 }
 
-pub fn Course.new(take sections: List<Section>) -> Course fails CourseError {
+pub fn Course.new(take sections: List<Section>, spare_units: [Spare] = []) -> Course
+    fails CourseError {
   // Every valid course is taken just as it was given, and no other is.
   claim succeeds == is_valid_course(old sections)
   claim if succeeds { result.sections == old sections }
@@ -160,7 +181,42 @@ pub fn Course.new(take sections: List<Section>) -> Course fails CourseError {
     }
   }
 
-  Course { sections }
+  checked_spares = spares_for(sections, spare_units)
+  Course { sections, spares: checked_spares }
+}
+
+fn spares_for(sections: [Section], spare_units: [Spare]) -> Spares fails CourseError {
+  // A course without spares doesn't pay for the set of its controls.
+  if spare_units.is_empty() { return Spares {} }
+
+  on_course = Set.of(sections.flat_map(section => section.controls()))
+  var by_code = Map<Control, Control>()
+  for index, Spare { code, control } in spare_units {
+    if not on_course.has(control) {
+      fail CourseError.flawed_spare(index, :unknown_control(control))
+    }
+
+    // If one code stood for two controls, a card couldn't show which of them was visited.
+    if code != control and on_course.has(code) {
+      fail CourseError.flawed_spare(index, :code_on_course(code))
+    }
+
+    if by_code.get(code) is some(other) and other != control {
+      fail CourseError.flawed_spare(index, :code_taken(code, other))
+    }
+
+    by_code[code] = control
+  }
+
+  Spares { by_code }
+}
+
+fn Section.controls(self) -> List<Control> {
+  match self {
+    :sequence(controls) | :any_order(controls) => controls
+    :butterfly(Butterfly { center, loops }) =>
+      [center] + loops.flat_map(each_loop => each_loop.controls)
+  }
 }
 
 fn Section.flaw(self) -> Flaw? {
@@ -306,7 +362,7 @@ pub fn Course.route(self, loop_orders: [List<Text>]) -> Route fails OrderError {
     }
   }
 
-  Route(visits)
+  Route(visits, @spares)
 }
 
 // `index` says which butterfly this is, for an error.

@@ -145,3 +145,38 @@ test "a loop order is never guessed" {
   expect course.route([["A", "A"], ["A"]]) fails OrderError.repeated_loop(0, "A")
   expect course.route([["A", "B"], ["B"]]) fails OrderError.unknown_loop(1, "B")
 }
+
+const three_controls: List<Section> = [:sequence([31, 32, 33])]
+const spare_for_32 = Spare { code: 132, control: 32 }
+
+test "a spare may stand in for a control of any kind, and for nothing else" {
+  sections: List<Section> = [:sequence([31]), :any_order([41, 42]), around_100([loop_a, loop_b])]
+  control = each(31, 41, 42, 100, 51, 52, 61)
+  expect Course(sections, [Spare { code: 7, control }]).spares.control_of(7) == control
+  expect Course(sections, [Spare { code: 7, control: 77 }]) fails CourseError.flawed_spare(
+    0,
+    :unknown_control(77),
+  )
+}
+
+test "a spare can't stand in for another spare" {
+  chained: List<Spare> = [spare_for_32, Spare { code: 232, control: 132 }]
+  expect Course(three_controls, chained) fails CourseError.flawed_spare(1, :unknown_control(132))
+}
+
+test "one code can't stand for two controls" {
+  own_unit: List<Spare> = [Spare { code: 33, control: 32 }]
+  expect Course(three_controls, own_unit) fails CourseError.flawed_spare(0, :code_on_course(33))
+
+  moved: List<Spare> = [spare_for_32, spare_for_32, Spare { code: 132, control: 33 }]
+  expect Course(three_controls, moved) fails CourseError.flawed_spare(2, :code_taken(132, 32))
+}
+
+test "a repeated spare changes nothing" {
+  expect Course(three_controls, [spare_for_32, spare_for_32])
+    == Course(three_controls, [spare_for_32])
+}
+
+test "a flawed section is named before a flawed spare" {
+  expect Course([:sequence([])], [spare_for_32]) fails CourseError.flawed(0, :no_controls)
+}

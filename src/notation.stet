@@ -61,6 +61,7 @@ pub fn read_course(text: Str) -> Course {
     match e {
       :no_sections => fail ReadError.no_sections
       :flawed(section, flaw) => fail ReadError.at_line(line_numbers[section], :flawed(flaw))
+      :flawed_spare(_, _) => panic("a file has no spares")
     }
   }
 }

@@ -12,6 +12,7 @@ import ./reorder
 import ./report
 import ./route
 import ./rules  // It has only claims. Importing it makes every release prove them.
+import ./spares
 
 pub type Control = route.Control
 
@@ -19,8 +20,11 @@ pub type Course = course.Course
 pub type Section = course.Section
 pub type Butterfly = course.Butterfly
 pub type Loop = course.Loop
+pub type Spare = spares.Spare
+pub type Spares = spares.Spares
 pub type CourseError = course.CourseError
 pub type Flaw = course.Flaw
+pub type SpareFlaw = course.SpareFlaw
 pub type OrderError = course.OrderError
 
 pub type Route = route.Route

@@ -3,6 +3,7 @@
 import random
 import ./course { Butterfly, Loop, Section }
 import ./route { Control }
+import ./spares { Spare }
 
 // A course, and one runner's loop orders.
 pub data Race { sections: List<Section>, loop_orders: List<List<Text>> }
@@ -142,4 +143,26 @@ pub fn random_runs(edit rng: random.Rng, race: Race) -> List<List<Control>> {
   }
 
   runs
+}
+
+// Draws spares for the race's controls. A control may get several, and a spare may come twice. No
+// drawn course or card has their codes.
+pub fn random_spares(edit rng: random.Rng, race: Race) -> List<Spare> {
+  controls = random_controls(edit rng, steps_of(race).flatten(), 1 + rng.below(5))
+  var drawn = List.filled_by(controls.size, i => Spare { code: 500 + i, control: controls[i] })
+  if rng.below(2) == 0 { drawn.push(drawn[rng.below(drawn.size)]) }
+  rng.shuffle(edit drawn)
+  drawn
+}
+
+// Makes each punch at any one of its control's units.
+pub fn at_random_units(
+  edit rng: random.Rng,
+  spare_units: [Spare],
+  controls: [Control],
+) -> List<Control> {
+  controls.map(control => {
+    units = spare_units.filter(spare => spare.control == control).map(spare => spare.code)
+    units.get(rng.below(units.size + 1)) else control
+  })
 }

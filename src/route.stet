@@ -2,6 +2,8 @@
 
 part proofs/route
 
+import ./spares { Spares }
+
 // The code of a control, as its punching unit records it.
 pub type Control = Int where it >= 0
 
@@ -23,15 +25,16 @@ pub data Match { visit: Visit, punch: Size }
 // `missing`.
 pub type Ruling = accepted(matches: List<Match>) | rejected(matches: List<Match>, missing: Visit)
 
-// All the visits that one runner has to make, in the order that the course lists them.
-pub type Route { pub readonly visits: List<Visit> }
+// All the visits that one runner has to make, in the order that the course lists them, and the
+// course's spares.
+pub type Route { pub readonly visits: List<Visit>, pub readonly spares: Spares }
   claim groups_are_unbroken(@visits)
 
 // A route comes from a course.
-internal fn Route.new(take visits: List<Visit>) -> Route {
+internal fn Route.new(take visits: List<Visit>, take course_spares: Spares) -> Route {
   proved require groups_are_unbroken(visits)
 
-  Route { visits }
+  Route { visits, spares: course_spares }
 }
 
 // Two visits may be made in either order only if they belong to one free-order group.
@@ -92,7 +95,7 @@ pub spec fn is_stuck(visits: [Visit], punches: [Control], chosen: [Size]) -> Boo
   every at in 0..punches.size { not can_serve(visits, punches, chosen, chosen.size, at) }
 }
 
-// Judges a run. `punches` has the control of each punch, in the order that they were made.
+// Judges a run. `punches` has the code of each punch, in the order that they were made.
 pub fn Route.check(self, punches: [Control]) -> Ruling {
   spec met = result.matches()
   spec shown = met.map(each_match => each_match.punch)
@@ -120,7 +123,13 @@ pub fn Route.check(self, punches: [Control]) -> Ruling {
   claim never panics
   claim terminates
 
-  chosen = choose_punches(@visits, punches)
+  // Without spares, the card needn't be copied.
+  chosen = if @spares.is_empty() {
+    choose_punches(@visits, punches)
+  } else {
+    choose_punches(@visits, @spares.controls_of(punches))
+  }
+
   matches = List.filled_by(chosen.size, i => Match { visit: @visits[i], punch: chosen[i] })
   prove every other: List<Size> {
     if satisfies(@visits, punches, other) { other.size <= chosen.size }

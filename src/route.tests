@@ -8,7 +8,7 @@ fn free(section: Size, controls: [Control]) -> List<Visit> {
 
 // Returns the punch for each visit that was met, and then the control that is missing, if any.
 fn outcome(visits: [Visit], punches: [Control]) -> Text {
-  route = Route { visits }
+  route = Route { visits, spares: Spares {} }
   match route.check(punches) {
     :accepted(matches) => "{matches.map(met => met.punch)}"
     :rejected(matches, missing) => "{matches.map(met => met.punch)} missing {missing.control}"

@@ -3,7 +3,10 @@
 
 import random
 import ./course { Course }
-import ./races { Race, codes, random_controls, random_race, random_valid_run, steps_of }
+import ./races {
+  Race, at_random_units, codes, random_controls, random_race, random_runs, random_spares,
+  random_valid_run, steps_of,
+}
 import ./route { Control }
 
 fn permutations(controls: [Control]) -> List<List<Control>> {
@@ -96,4 +99,16 @@ test "random punches are judged as the model judges them" (seed: u64) {
   var rng = random.new(seed)
   race = random_race(edit rng)
   expect_ruling_like_model(race, random_controls(edit rng, codes, rng.below(30)))
+}
+
+test "a card gets the same ruling at any of its controls' units" (seed: u64) {
+  var rng = random.new(seed)
+  race = random_race(edit rng)
+  spare_units = random_spares(edit rng, race)
+  with_spares = Course(race.sections, spare_units).route(race.loop_orders)
+  without = Course(race.sections).route(race.loop_orders)
+  for controls in random_runs(edit rng, race) {
+    expect with_spares.check(at_random_units(edit rng, spare_units, controls))
+      == without.check(controls)
+  }
 }
