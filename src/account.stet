@@ -6,10 +6,16 @@ import ./reading { Reading }
 import ./reorder { OtherOrder }
 import ./route { Control, Match, Route, Visit }
 import ./rules
+import ./spares { Spares }
 
 // `entries` has one for each of the runner's visits, in the assigned route's order. If a rejected
 // card would have been accepted under other loop orders, `other_orders` has those that differ.
-pub data Account { entries: List<Entry>, other_orders: List<OtherOrder> }
+// `spares` are the course's.
+pub data Account {
+  entries: List<Entry>,
+  other_orders: List<OtherOrder>,
+  spares: Spares = Spares {},
+}
 
 pub data Entry { visit: Visit, outcome: Outcome }
 
@@ -71,15 +77,16 @@ pub fn account_for(race_course: Course, loop_orders: [List<Text>], punches: [Con
   // An accepted run needs no search, however long it is.
   if assigned.check(punches) is :accepted(matches) {
     entries = matches.map(met => Entry { visit: met.visit, outcome: :met(met.punch) })
-    return Account { entries, other_orders: [] }
+    return Account { entries, other_orders: [], spares: assigned.spares }
   }
 
+  controls = assigned.spares.controls_of(punches)
   proof rules.no_visit_is_doubled(race_course, loop_orders)
-  best = reading.best_reading(assigned.visits, punches)
+  best = reading.best_reading(assigned.visits, controls)
   proof full_reading_is_accepted(assigned, punches, best)
 
   // The search for other orders isn't proved, so what it finds is put to the real ruling.
-  other_orders = reorder.other_orders(race_course, loop_orders, punches)
+  other_orders = reorder.other_orders(race_course, loop_orders, controls)
   if not other_orders.is_empty() {
     shown = orders_as_shown(race_course.sections, loop_orders, other_orders)
     if not is_accepted(race_course, shown, punches) {
@@ -87,7 +94,8 @@ pub fn account_for(race_course: Course, loop_orders: [List<Text>], punches: [Con
     }
   }
 
-  Account { entries: entries_for(assigned.visits, punches, best), other_orders }
+  entries = entries_for(assigned.visits, controls, best)
+  Account { entries, other_orders, spares: assigned.spares }
 }
 
 // Each butterfly's order, which is the one that's shown for its section, or else the assigned one.

@@ -1,6 +1,7 @@
 import random
 import ./notation
-import ./races { random_race, random_runs }
+import ./races { at_random_units, random_race, random_runs, random_spares }
+import ./spares { Spare }
 
 const forest = "sequence 31\nany-order 41 42\nbutterfly 100\nloop A 51 52\nloop B 61"
 
@@ -62,5 +63,26 @@ test "an account agrees with the ruling on whether the run is accepted" (seed: u
       :rejected(matches, _) =>
         expect account.entries[..=matches.size].any(entry => entry.outcome is :missing(_))
     }
+  }
+}
+
+test "a punch at a control's own unit and the next at its spare are a double punch" {
+  race_course = Course([:sequence([31, 32, 31])], [Spare { code: 131, control: 31 }])
+  expect account_for(race_course, [], [31, 131, 32]).entries.map(entry => entry.outcome)
+    == [:met(0), :met(2), :missing(:no_fresh_punch)]
+}
+
+test "a card gets the same account at any of its controls' units" (seed: u64) {
+  var rng = random.new(seed)
+  race = random_race(edit rng)
+  spare_units = random_spares(edit rng, race)
+  var as_run = copy race
+  for edit order in as_run.loop_orders { rng.shuffle(edit order) }
+  for controls in random_runs(edit rng, race) + random_runs(edit rng, as_run) {
+    punches = at_random_units(edit rng, spare_units, controls)
+    with_spares = account_for(Course(race.sections, spare_units), race.loop_orders, punches)
+    without = account_for(Course(race.sections), race.loop_orders, controls)
+    expect with_spares.entries == without.entries
+    expect with_spares.other_orders == without.other_orders
   }
 }

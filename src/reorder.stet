@@ -22,7 +22,8 @@ type Part =
 data Lap { name: Text, controls: List<Control> }
 
 // Lists the butterflies whose orders would have to differ for the card to be accepted, in the
-// course's order. It's empty if the card fits the assigned orders, or none at all.
+// course's order. It's empty if the card fits the assigned orders, or none at all. `punches` has
+// the control of each punch, and not a spare's code.
 pub fn other_orders(
   race_course: Course,
   loop_orders: [List<Text>],
