@@ -62,3 +62,43 @@ test "an account gives another loop order as values, and in words" {
   expect explain_account(run_account, punches).lines()[1]
     == "Section 2: the card fits loops A B, but B A was assigned."
 }
+
+test "a course that's built in code counts a punch at a spare unit, and its report says so" {
+  race_course = Course([:sequence([31, 32, 33])], [Spare { code: 132, control: 32 }])
+  punches: List<Control> = [31, 132, 99, 33]
+  expected = """
+    ACCEPTED
+
+    visit  control  punch  requirement
+        1       31      1  section 1, fixed order
+        2       32      2  section 1, fixed order
+        3       33      4  section 1, fixed order
+
+    Punches not counted: 3 (control 99)
+
+    Punches at spare units: 2 (code 132, control 32)
+
+    """
+  ruling = race_course.route([]).check(punches)
+  expect counted_punches(ruling) == [1, 2, 4]
+  expect explain(ruling, punches, race_course.spares) == expected
+  expect explain_account(account_for(race_course, [], punches), punches) == expected
+}
+
+test "a spare with its control's own code changes nothing" {
+  race_course = Course([:sequence([31, 32])], [Spare { code: 32, control: 32 }])
+  punches: List<Control> = [31, 32]
+  ruling = race_course.route([]).check(punches)
+  expect counted_punches(ruling) == [1, 2]
+  expect explain(ruling, punches, race_course.spares) == explain(ruling, punches)
+}
+
+test "a spare for a control that isn't on the course is refused" {
+  _ = Course([:sequence([31, 32, 33])], [Spare { code: 132, control: 77 }]) catch e {
+    expect e == :flawed_spare(0, :unknown_control(77))
+    expect e.text() == "spare 1: control 77 isn't on the course"
+    return
+  }
+
+  panic("the course wasn't refused")
+}

@@ -3,9 +3,27 @@
 import printf
 import ./account { Account, Entry, Reason }
 import ./route { Control, Match, Ruling, Visit }
+import ./spares { Spares }
 
-// `punches` are the ones that the ruling was made on.
-pub fn explain(ruling: Ruling, punches: [Control]) -> Text {
+// `punches` are the ones that the ruling was made on, and `course_spares` are its course's.
+pub fn explain(ruling: Ruling, punches: [Control], course_spares: Spares = Spares {}) -> Text {
+  with_spares(punches, course_spares, controls => ruling_report(ruling, controls))
+}
+
+// `punches` are the ones that the account was made on.
+pub fn explain_account(run_account: Account, punches: [Control]) -> Text {
+  with_spares(punches, run_account.spares, controls => account_report(run_account, controls))
+}
+
+// Words a report as if each punch had its control's own code, and then lists those that didn't.
+fn with_spares(punches: [Control], course_spares: Spares, word: fn([Control]) -> Text) -> Text {
+  if course_spares.is_empty() { return word(punches) }
+
+  controls = course_spares.controls_of(punches)
+  join_paragraphs([word(controls), spare_punches(punches, controls)])
+}
+
+fn ruling_report(ruling: Ruling, punches: [Control]) -> Text {
   matches = ruling.matches()
   verdict = match ruling {
     :accepted(_) => "ACCEPTED\n"
@@ -15,10 +33,9 @@ pub fn explain(ruling: Ruling, punches: [Control]) -> Text {
   join_paragraphs([verdict, match_table(matches), uncounted_punches(matches, punches)])
 }
 
-// `punches` are the ones that the account was made on.
-pub fn explain_account(run_account: Account, punches: [Control]) -> Text {
+fn account_report(run_account: Account, punches: [Control]) -> Text {
   matches = run_account.matches()
-  if run_account.missing_count() == 0 { return explain(:accepted(matches), punches) }
+  if run_account.missing_count() == 0 { return ruling_report(:accepted(matches), punches) }
 
   join_paragraphs([
     full_rejection(run_account),
@@ -121,6 +138,16 @@ fn uncounted_punches(matches: [Match], punches: [Control]) -> Text {
   }
 
   if uncounted.is_empty() { "" } else { "Punches not counted: {uncounted.join(", ")}\n" }
+}
+
+fn spare_punches(punches: [Control], controls: [Control]) -> Text {
+  var listed = List<Text>()
+  for index, code in punches {
+    control = controls[index]
+    if code != control { listed.push("{index + 1} (code {code}, control {control})") }
+  }
+
+  if listed.is_empty() { "" } else { "Punches at spare units: {listed.join(", ")}\n" }
 }
 
 fn requirement(visit: Visit) -> Text {

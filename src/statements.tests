@@ -5,10 +5,12 @@ import random
 import ./account
 import ./course { Course }
 import ./races {
-  Race, codes, random_controls, random_race, random_runs, random_valid_run, steps_of,
+  Race, at_random_units, codes, random_controls, random_race, random_runs, random_spares,
+  random_valid_run, steps_of,
 }
 import ./report
 import ./route { Control }
+import ./spares { Spare }
 
 // What the course asks for. A visit has to follow those that have a lower `step`.
 data Requirement { control: Control, step: Int, description: Text }
@@ -214,5 +216,35 @@ test "all that an account says is true of the course and the card" (seed: u64) {
     } else {
       expect_true_account(text, race, punches)
     }
+  }
+}
+
+// What follows a report, for the punches that have a spare's code.
+fn spares_ending(spare_units: [Spare], punches: [Control]) -> Text {
+  var listed = List<Text>()
+  for index, code in punches {
+    spare = spare_units.first_where(unit => unit.code == code) else continue
+    listed.push("{index + 1} (code {code}, control {spare.control})")
+  }
+
+  if listed.is_empty() { "" } else { "\nPunches at spare units: {listed.join(", ")}\n" }
+}
+
+test "a report reads as if no spare was punched, and then lists each that was" (seed: u64) {
+  var rng = random.new(seed)
+  race = random_race(edit rng)
+  spare_units = random_spares(edit rng, race)
+  (with_spares, without) = (Course(race.sections, spare_units), Course(race.sections))
+  for controls in random_runs(edit rng, race) {
+    punches = at_random_units(edit rng, spare_units, controls)
+    ending = spares_ending(spare_units, punches)
+
+    ruling = with_spares.route(race.loop_orders).check(punches)
+    expect report.explain(ruling, punches, with_spares.spares)
+      == report.explain(without.route(race.loop_orders).check(controls), controls) + ending
+
+    full = account.account_for(with_spares, race.loop_orders, punches)
+    plain = account.account_for(without, race.loop_orders, controls)
+    expect report.explain_account(full, punches) == report.explain_account(plain, controls) + ending
   }
 }
