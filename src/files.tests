@@ -3,6 +3,7 @@
 import random
 import ./course { Section }
 import ./route { Control }
+import ./spares { Spare }
 
 // The words on one line of a file.
 pub type Words = List<Text>
@@ -26,6 +27,13 @@ pub fn course_lines(sections: [Section]) -> List<Words> {
   }
 
   lines
+}
+
+// Puts a line for each spare anywhere among a course's lines.
+pub fn add_spare_lines(edit rng: random.Rng, edit lines: List<Words>, spare_units: [Spare]) {
+  for Spare { code, control } in spare_units {
+    lines.insert(rng.below(lines.size + 1), ["spare", "{code}", "for", "{control}"])
+  }
 }
 
 // Puts each order before or after the line of punches, and keeps the orders in turn.

@@ -40,7 +40,7 @@ fn judge(options: Options) -> Bool {
 
 fn print_ruling(course: Course, run: Run) -> Bool {
   ruling = course.route(run.loop_orders).check(run.punches)
-  print(punchcheck.explain(ruling, run.punches))
+  print(punchcheck.explain(ruling, run.punches, course.spares))
   ruling is :accepted(_)
 }
 

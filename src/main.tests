@@ -218,3 +218,146 @@ test "a reader that goes away ends the tool with 141" with scenarios {
     expect process.wait_for_exit(1m) == 141
   })
 }
+
+const spare_course = "sequence 31 32 33\nspare 132 for 32"
+const forest = "sequence 31\nany-order 41 42\nbutterfly 100\nloop A 51 52\nloop B 61"
+
+// The punch column of a report's table.
+fn punches_of(report: Str) -> Text {
+  rows = report.split_text("\n\n").list()[1].lines()[1..]
+  rows.map(row => Text(row.words().list()[2])).join(" ")
+}
+
+test "a punch at a spare unit counts, and so does one at the control's own" with scenarios {
+  command = each("course run", "--account course run")
+  expected = """
+    ACCEPTED
+
+    visit  control  punch  requirement
+        1       31      1  section 1, fixed order
+        2       32      2  section 1, fixed order
+        3       33      4  section 1, fixed order
+
+    Punches not counted: 3 (control 99)
+
+    Punches at spare units: 2 (code 132, control 32)
+
+    """
+  with_tool(() => {
+    write_file("course", spare_course)
+    write_file("run", "punches 31 132 99 33")
+    expect run_command(command) == CommandResult { stdout: expected }
+
+    write_file("run", "punches 31 32 33")
+    own = run_command(command)
+    expect own.exit_code == 0 and own.stdout.ends_with("33      3  section 1, fixed order\n")
+  })
+}
+
+test "a rejection speaks of a spare's punch as one at its control" with scenarios {
+  expected = """
+    REJECTED: no punch for visit 2, control 32 (section 1, fixed order)
+    It had to come after punch 2, at control 31.
+    Punch 1, at control 32, came too early.
+
+    visit  control  punch  requirement
+        1       31      2  section 1, fixed order
+
+    Punches not counted: 1 (control 32), 3 (control 33)
+
+    Punches at spare units: 1 (code 132, control 32)
+
+    """
+  with_tool(() => {
+    write_file("course", spare_course)
+    write_file("run", "punches 132 31 33")
+    expect run_command("course run") == CommandResult { exit_code: 1, stdout: expected }
+  })
+}
+
+test "an account counts a spare's punch" with scenarios {
+  expected = """
+    REJECTED: 1 of 3 visits missing
+    Visit 3, control 33 (section 1, fixed order): out of order, at punch 2.
+
+    visit  control  punch  requirement
+        1       31      1  section 1, fixed order
+        2       32      3  section 1, fixed order
+        3       33      -  section 1, fixed order
+
+    Punches not counted: 2 (control 33), 4 (control 32)
+
+    Punches at spare units: 3 (code 132, control 32)
+
+    """
+  with_tool(() => {
+    write_file("course", spare_course)
+    write_file("run", "punches 31 33 132 32")
+    expect run_command("--account course run") == CommandResult { exit_code: 1, stdout: expected }
+  })
+}
+
+test "spares stand in for a group's control and a center, wherever their lines are" with scenarios {
+  course = """
+    spare 141 for 41
+    sequence 31
+    any-order 41 42
+    butterfly 100
+    loop A 51 52
+    spare 200 for 100
+    loop B 61
+    spare 201 for 100
+    spare 201 for 100
+    """
+  listed = "3 (code 141, control 41), 6 (code 200, control 100), 9 (code 201, control 100)"
+  with_tool(() => {
+    write_file("course", course)
+    write_file("run", "loops B A\npunches 31 42 141 100 61 200 51 52 201")
+    whole = run_command("course run")
+    expect whole.exit_code == 0 and punches_of(whole.stdout) == "1 3 2 4 5 6 7 8 9"
+    expect whole.stdout.ends_with(
+      "section 3, center, after loop A\n\nPunches at spare units: {listed}\n"
+    )
+
+    write_file("run", "loops B A\npunches 31 42 141 100 61 200 51 52")
+    short = run_command("course run")
+    expect short.exit_code == 1 and short.stdout.starts_with("REJECTED: no punch for visit 9, ")
+    expect short.stdout.lines().has("Punch 6, at control 100, already counted for visit 6.")
+  })
+}
+
+test "a card with a spare's punch may fit another loop order" with scenarios {
+  with_tool(() => {
+    write_file("course", "{forest}\nspare 161 for 61")
+    write_file("run", "loops B A\npunches 31 41 42 100 51 52 100 161 100")
+    shown = run_command("--account course run")
+    expect shown.exit_code == 1
+    expect shown.stdout.lines()[..3] == [
+      "REJECTED: 2 of 9 visits missing",
+      "Section 3: the card fits loops A B, but B A was assigned.",
+      "Visit 5, control 61 (section 3, loop B): out of order, at punch 8.",
+    ]
+    expect shown.stdout.ends_with("\n\nPunches at spare units: 8 (code 161, control 61)\n")
+  })
+}
+
+test "a mistake in a spare gives no ruling" with scenarios {
+  form = "a spare needs its code and its control, as in spare 132 for 32"
+  (lines, message): (Text, Text) = each(
+    ("spare 132 for 77", "line 2: control 77 isn't on the course"),
+    ("spare 132 32", "line 2: {form}"),
+    ("spare 132 for", "line 2: {form}"),
+    ("spare 132 for 32 33", "line 2: {form}"),
+    ("spare 132 at 32", "line 2: {form}"),
+    ("spare", "line 2: {form}"),
+    ("spare x for 32", "line 2: expected a control code, such as 31, but found x"),
+    ("spare 132 for x", "line 2: expected a control code, such as 31, but found x"),
+    ("spare 33 for 32", "line 2: code 33 is already another control of the course"),
+    ("spare 132 for 32\nspare 132 for 33", "line 3: code 132 is already a spare for control 32"),
+  )
+  with_tool(() => {
+    write_file("course", "sequence 31 32 33\n{lines}")
+    write_file("run", "punches 31 32 33")
+    expect run_command("course run") == refusal("course: {message}")
+  })
+}

@@ -1,8 +1,9 @@
 // Reads courses and runs from text. Each line is a keyword and its values, and # starts a comment.
 
 import unicode
-import ./course { Butterfly, Course, CourseError, Flaw, Loop, Section }
+import ./course { Butterfly, Course, CourseError, Flaw, Loop, Section, SpareFlaw }
 import ./route { Control }
+import ./spares { Spare }
 
 // One runner's assigned loop orders, and the punches from their card.
 pub data Run { loop_orders: List<List<Text>>, punches: List<Control> }
@@ -17,7 +18,9 @@ pub type Problem =
   | not_one_center
   | unnamed_loop
   | loop_outside_butterfly
+  | malformed_spare
   | flawed(Flaw)
+  | flawed_spare(SpareFlaw)
   | second_punches
 
 ReadError is Shown {
@@ -34,34 +37,42 @@ Problem is Shown {
   fn text(self) -> Text {
     match self {
       :not_a_course_keyword(word) =>
-        "expected sequence, any-order, butterfly or loop, but found {word}"
+        "expected sequence, any-order, butterfly, loop or spare, but found {word}"
       :not_a_run_keyword(word) => "expected loops or punches, but found {word}"
       :not_a_control(word) => "expected a control code, such as 31, but found {word}"
       :not_one_center => "a butterfly needs exactly one center control"
       :unnamed_loop => "a loop needs a name, and then its controls"
       :loop_outside_butterfly => "a loop has to follow a butterfly or another loop"
+      :malformed_spare => "a spare needs its code and its control, as in spare 132 for 32"
       :flawed(flaw) => flaw.text()
+      :flawed_spare(flaw) => flaw.text()
       :second_punches => "a run has only one punches line, and this is a second"
     }
   }
 }
 
 pub fn read_course(text: Str) -> Course {
-  var sections = List<Section>(), line_numbers = List<Int>()
+  var sections = List<Section>(), section_lines = List<Int>()
+  var spare_units = List<Spare>(), spare_lines = List<Int>()
   for line in lines_of(text) {
-    if line.keyword == "loop" {
-      add_loop(edit sections, line)
-    } else {
-      sections.push(line.section())
-      line_numbers.push(line.number)
+    match line.keyword {
+      "loop" => add_loop(edit sections, line)
+      "spare" => {
+        spare_units.push(line.spare())
+        spare_lines.push(line.number)
+      }
+      else => {
+        sections.push(line.section())
+        section_lines.push(line.number)
+      }
     }
   }
 
-  Course(sections) catch e {
+  Course(sections, spare_units) catch e {
     match e {
       :no_sections => fail ReadError.no_sections
-      :flawed(section, flaw) => fail ReadError.at_line(line_numbers[section], :flawed(flaw))
-      :flawed_spare(_, _) => panic("a file has no spares")
+      :flawed(section, flaw) => fail ReadError.at_line(section_lines[section], :flawed(flaw))
+      :flawed_spare(spare, flaw) => fail ReadError.at_line(spare_lines[spare], :flawed_spare(flaw))
     }
   }
 }
@@ -141,8 +152,15 @@ fn add_loop(edit sections: List<Section>, line: Line) {
   }
 }
 
-fn Line.controls(self, words: [Str]) -> List<Control> {
-  words.map(word => parse_control(word) else fail @error(:not_a_control(word)))
+fn Line.spare(self) -> Spare {
+  [code, "for", control] = @values else fail @error(:malformed_spare)
+  Spare { code: @control(code), control: @control(control) }
+}
+
+fn Line.controls(self, words: [Str]) -> List<Control> { words.map(word => @control(word)) }
+
+fn Line.control(self, word: Str) -> Control {
+  parse_control(word) else fail @error(:not_a_control(word))
 }
 
 fn Line.error(self, take problem: Problem) -> ReadError { :at_line(@number, problem) }

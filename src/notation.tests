@@ -1,7 +1,7 @@
 import random
 import unicode
-import ./files { Words, course_lines, lay_out, one_of, run_lines }
-import ./races { random_controls, random_race }
+import ./files { Words, add_spare_lines, course_lines, lay_out, one_of, run_lines }
+import ./races { random_controls, random_race, random_spares }
 
 const sample_course = """
   # The long course
@@ -67,7 +67,7 @@ fn course_error(text: Str) -> Text {
 test "a mistake in a course is reported with its line" {
   expect course_error("# nothing yet\n") == "the course has no controls"
   expect course_error("\nscore 31")
-    == "line 2: expected sequence, any-order, butterfly or loop, but found score"
+    == "line 2: expected sequence, any-order, butterfly, loop or spare, but found score"
   expect course_error("sequence 31,32")
     == "line 1: expected a control code, such as 31, but found 31,32"
   expect course_error("sequence 31\nany-order") == "line 2: the section has no controls"
@@ -127,6 +127,35 @@ test "a course is read back as it was written, in any layout" (seed: u64) {
   var rng = random.new(seed)
   race = random_race(edit rng, varied_codes, 8)
   expect read_course(lay_out(edit rng, course_lines(race.sections)).text).sections == race.sections
+}
+
+test "a course's spares are read back, wherever their lines stand" (seed: u64) {
+  var rng = random.new(seed)
+  race = random_race(edit rng, varied_codes, 8)
+  spare_units = random_spares(edit rng, race)
+  var lines = course_lines(race.sections)
+  add_spare_lines(edit rng, edit lines, spare_units)
+  expect read_course(lay_out(edit rng, lines).text) == Course(race.sections, spare_units)
+}
+
+test "a flawed spare anywhere in a course is reported with its line" (seed: u64) {
+  var rng = random.new(seed)
+  race = random_race(edit rng)
+  var lines = course_lines(race.sections)
+  add_spare_lines(edit rng, edit lines, random_spares(edit rng, race))
+  index = rng.below(lines.size + 1)
+  lines.insert(index, ["spare", "177", "for", "77"])
+
+  file = lay_out(edit rng, lines)
+  number = file.line_numbers[index]
+  expect read_course(file.text) fails ReadError.at_line(number, :flawed_spare(:unknown_control(77)))
+}
+
+test "a spare's line doesn't move the blame for a section's flaw, or begin a butterfly" {
+  expect course_error("spare 131 for 31\nsequence 31\nspare 231 for 31\nany-order")
+    == "line 4: the section has no controls"
+  expect course_error("sequence 31\nspare 131 for 31\nloop A 51")
+    == "line 3: a loop has to follow a butterfly or another loop"
 }
 
 test "a run is read back as it was written, in any layout" (seed: u64) {
