@@ -101,3 +101,21 @@ echo sequence $(seq 1 11) >> course
 echo punches $card $(seq 1 11) >> run
 expect_account 918
 expect_text out 'Section 153: the card fits loops L6 L5 L4 L3 L2 L1, but L1 L2 L3 L4 L5 L6 was assigned.'
+
+# A spare for each of 100,000 controls, on a card that was punched only at the spares.
+{
+  seq 1 100000 | sed 's/.*/spare 1000000& for &/'
+  echo sequence $(seq 1 100000)
+} > course
+echo punches $(seq 1 100000 | sed 's/^/1000000/') > run
+expect_exit 0 "$PROGRAM" course run
+expect_text out ', 100000 (code 1000000100000, control 100000)'
+
+# Spares leave an account of 2,000 visits and punches within its two seconds.
+{
+  echo sequence $(seq 1 2000)
+  seq 1 2000 | sed 's/.*/spare 1000000& for &/'
+} > course
+echo punches $(seq 2000 -1 1 | sed 's/^/1000000/') > run
+expect_account 1999
+expect_text out 'Punches at spare units: 1 (code 10000002000, control 2000), 2 '
