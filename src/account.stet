@@ -80,7 +80,13 @@ pub fn account_for(race_course: Course, loop_orders: [List<Text>], punches: [Con
     return Account { entries, other_orders: [], spares: assigned.spares }
   }
 
-  controls = assigned.spares.controls_of(punches)
+  // Without spares, the card needn't be copied.
+  controls: [Control] = if assigned.spares.is_empty() {
+    punches
+  } else {
+    assigned.spares.controls_of(punches)
+  }
+
   proof rules.no_visit_is_doubled(race_course, loop_orders)
   best = reading.best_reading(assigned.visits, controls)
   proof full_reading_is_accepted(assigned, punches, best)

@@ -124,12 +124,8 @@ pub fn Route.check(self, punches: [Control]) -> Ruling {
   claim terminates
 
   // Without spares, the card needn't be copied.
-  chosen = if @spares.is_empty() {
-    choose_punches(@visits, punches)
-  } else {
-    choose_punches(@visits, @spares.controls_of(punches))
-  }
-
+  controls: [Control] = if @spares.is_empty() { punches } else { @spares.controls_of(punches) }
+  chosen = choose_punches(@visits, controls)
   matches = List.filled_by(chosen.size, i => Match { visit: @visits[i], punch: chosen[i] })
   prove every other: List<Size> {
     if satisfies(@visits, punches, other) { other.size <= chosen.size }
