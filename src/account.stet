@@ -52,7 +52,11 @@ pub fn account_for(race_course: Course, loop_orders: [List<Text>], punches: [Con
 
   // It lists the assigned route's visits, and no valid reading of the card has fewer missing.
   claim if succeeds {
-    is_best_for(result, race_course.route(loop_orders).visits, punches)
+    is_best_for(
+      result,
+      race_course.route(loop_orders).visits,
+      spares.punched_controls(race_course.spares, punches),
+    )
   }
 
   // Nothing is missing exactly when the run is accepted, and then the punches are the ruling's.
@@ -162,10 +166,13 @@ fn reason_for(control: Control, punches: [Control], counted: Set<Size>) -> Reaso
 }
 
 proof fn full_reading_is_accepted(assigned: Route, punches: [Control], chosen: Reading) {
-  require reading.is_valid_reading(assigned.visits, punches, chosen)
+  spec controls = spares.punched_controls(assigned.spares, punches)
+
+  require reading.is_valid_reading(assigned.visits, controls, chosen)
+
   claim if reading.missing_in(chosen) == 0 { assigned.check(punches) is :accepted(_) }
 
   if reading.missing_in(chosen) == 0 {
-    prove route.satisfies(assigned.visits, punches, chosen.map(punch => punch else 0))
+    prove route.satisfies(assigned.visits, controls, chosen.map(punch => punch else 0))
   }
 }

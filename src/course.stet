@@ -21,6 +21,11 @@ pub data Loop { name: Text, controls: List<Control> }
 pub type Course { pub readonly sections: List<Section>, pub readonly spares: Spares }
   claim is_valid_course(@sections)
 
+  // No spare takes the code of one of the course's controls, so that code always counts.
+  claim every code, control in @spares.by_code {
+    code == control or not is_on_course(@sections, code)
+  }
+
 // Why a course was refused. `section` is an index into its sections, and `spare` into its spares.
 pub type CourseError =
   | no_sections
@@ -155,11 +160,47 @@ pub spec fn ends_at(section: Section) -> Control? {
   }
 }
 
+pub spec fn is_on_course(sections: [Section], control: Control) -> Bool {
+  any section in sections { is_in_section(section, control) }
+}
+
+pub spec fn is_in_section(section: Section, control: Control) -> Bool {
+  match section {
+    :sequence(controls) | :any_order(controls) => controls.has(control)
+    :butterfly(butterfly) => butterfly.center == control
+      or any each_loop in butterfly.loops { each_loop.controls.has(control) }
+  }
+}
+
+pub spec fn are_valid_spares(sections: [Section], spare_units: [Spare]) -> Bool {
+  every index in 0..spare_units.size { is_valid_spare_at(sections, spare_units, index) }
+}
+
+// A spare is for one of the course's controls, and its code doesn't already stand for another.
+pub spec fn is_valid_spare_at(sections: [Section], spare_units: [Spare], index: Int) -> Bool {
+  Spare { code, control } = spare_units.get(index) else return false
+  is_on_course(sections, control)
+    and (code == control or not is_on_course(sections, code))
+    and every i in 0..index {
+      spare_units[i].code != code or spare_units[i].control == control
+    }
+}
+
+// Each spare's code stands for its control, and no other code stands for anything.
+pub spec fn holds_exactly(by_code: Map<Control, Control>, spare_units: [Spare]) -> Bool {
+  every spare in spare_units { by_code.get(spare.code) == spare.control }
+    and every code, control in by_code {
+      any spare in spare_units { spare.code == code and spare.control == control }
+    }
+}
+
 pub fn Course.new(take sections: List<Section>, spare_units: [Spare] = []) -> Course
     fails CourseError {
   // Every valid course is taken just as it was given, and no other is.
-  claim succeeds == is_valid_course(old sections)
-  claim if succeeds { result.sections == old sections }
+  claim succeeds == (is_valid_course(old sections) and are_valid_spares(old sections, spare_units))
+  claim if succeeds {
+    result.sections == old sections and holds_exactly(result.spares.by_code, spare_units)
+  }
 
   // A refusal points to the first section that has a flaw, unless there are no sections.
   claim if fails :flawed(index, _) {
@@ -169,6 +210,14 @@ pub fn Course.new(take sections: List<Section>, spare_units: [Spare] = []) -> Co
   }
 
   claim if fails :no_sections { (old sections).is_empty() }
+
+  // If the sections have no flaw, it points to the first spare that has one.
+  claim if fails :flawed_spare(index, _) {
+    is_valid_course(old sections)
+      and index < spare_units.size
+      and not is_valid_spare_at(old sections, spare_units, index)
+      and every earlier in 0..index { is_valid_spare_at(old sections, spare_units, earlier) }
+  }
 
   claim never panics
   claim terminates
@@ -186,12 +235,24 @@ pub fn Course.new(take sections: List<Section>, spare_units: [Spare] = []) -> Co
 }
 
 fn spares_for(sections: [Section], spare_units: [Spare]) -> Spares fails CourseError {
+  claim succeeds == are_valid_spares(sections, spare_units)
+  claim if succeeds { holds_exactly(result.by_code, spare_units) }
+  claim if fails { fails :flawed_spare(_, _) }
+  claim if fails :flawed_spare(index, _) {
+    index < spare_units.size
+      and not is_valid_spare_at(sections, spare_units, index)
+      and every earlier in 0..index { is_valid_spare_at(sections, spare_units, earlier) }
+  }
+
   // A course without spares doesn't pay for the set of its controls.
   if spare_units.is_empty() { return Spares {} }
 
   on_course = Set.of(sections.flat_map(section => section.controls()))
   var by_code = Map<Control, Control>()
   for index, Spare { code, control } in spare_units {
+    invariant holds_exactly(by_code, spare_units[..index])
+    invariant every earlier in 0..index { is_valid_spare_at(sections, spare_units, earlier) }
+
     if not on_course.has(control) {
       fail CourseError.flawed_spare(index, :unknown_control(control))
     }
@@ -212,6 +273,8 @@ fn spares_for(sections: [Section], spare_units: [Spare]) -> Spares fails CourseE
 }
 
 fn Section.controls(self) -> List<Control> {
+  claim every control: Control { result.has(control) == is_in_section(self, control) }
+
   match self {
     :sequence(controls) | :any_order(controls) => controls
     :butterfly(Butterfly { center, loops }) =>
@@ -310,6 +373,9 @@ pub fn Course.route(self, loop_orders: [List<Text>]) -> Route fails OrderError {
   claim if succeeds {
     result.visits == required_visits(@sections, loop_orders, @sections.size)
   }
+
+  // It has the course's spares.
+  claim if succeeds { identical(result.spares, @spares) }
 
   // Two visits may change places only if the course lists them in one free-order group.
   claim if succeeds {

@@ -97,21 +97,22 @@ pub spec fn is_stuck(visits: [Visit], punches: [Control], chosen: [Size]) -> Boo
 
 // Judges a run. `punches` has the code of each punch, in the order that they were made.
 pub fn Route.check(self, punches: [Control]) -> Ruling {
+  spec punched = spares.punched_controls(@spares, punches)
   spec met = result.matches()
   spec shown = met.map(each_match => each_match.punch)
 
   // The matches are for the first visits of the route, and they keep the rules.
   claim met.size <= @visits.size and every i in 0..met.size { met[i].visit == @visits[i] }
-  claim satisfies(@visits, punches, shown)
+  claim satisfies(@visits, punched, shown)
 
   // Each visit gets the earliest punch that can serve it. If one is missing, each punch at its
   // control has already counted, or precedes the punch for a visit that has to come first.
-  claim are_earliest(@visits, punches, shown)
-  claim is_stuck(@visits, punches, shown)
+  claim are_earliest(@visits, punched, shown)
+  claim is_stuck(@visits, punched, shown)
 
   // No other way of reading the punches gets further along the route.
   claim every other: List<Size> {
-    if satisfies(@visits, punches, other) { other.size <= met.size }
+    if satisfies(@visits, punched, other) { other.size <= met.size }
   }
 
   // The run is accepted if every visit is met, and otherwise the next one is named.
@@ -128,9 +129,9 @@ pub fn Route.check(self, punches: [Control]) -> Ruling {
   chosen = choose_punches(@visits, controls)
   matches = List.filled_by(chosen.size, i => Match { visit: @visits[i], punch: chosen[i] })
   prove every other: List<Size> {
-    if satisfies(@visits, punches, other) { other.size <= chosen.size }
+    if satisfies(@visits, controls, other) { other.size <= chosen.size }
   } by {
-    earliest_gets_furthest(@visits, punches, chosen, other, 0)
+    earliest_gets_furthest(@visits, controls, chosen, other, 0)
   }
 
   if @visits.get(chosen.size) is some(missing) {

@@ -5,6 +5,7 @@ part proofs/rules
 
 import ./course { Butterfly, Course, Section }
 import ./route { Control, Route, Visit }
+import ./spares { Spare, punched_controls }
 
 // A run is accepted exactly when the runner made the course's visits in a valid order.
 pub proof fn accepts_exactly_the_valid_runs(
@@ -13,15 +14,16 @@ pub proof fn accepts_exactly_the_valid_runs(
   punches: [Control],
 ) {
   spec sections = race_course.sections
+  spec controls = punched_controls(race_course.spares, punches)
 
   require course.are_valid_orders(sections, loop_orders)
 
   claim (race_course.route(loop_orders).check(punches) is :accepted(_))
-    == completes_sections(sections, loop_orders, sections.size, punches)
+    == completes_sections(sections, loop_orders, sections.size, controls)
 
   // Both sides hold exactly when each of the route's visits can be given a punch.
   accepted_if_it_can_be_met(race_course.route(loop_orders), punches)
-  course_can_be_met(sections, loop_orders, sections.size, punches)
+  course_can_be_met(sections, loop_orders, sections.size, controls)
 }
 
 // A rejection never blames a section that the runner completed, or skips one that they didn't.
@@ -31,13 +33,14 @@ pub proof fn rejects_at_the_first_incomplete_section(
   punches: [Control],
 ) {
   spec sections = race_course.sections
+  spec controls = punched_controls(race_course.spares, punches)
 
   require course.are_valid_orders(sections, loop_orders)
 
   claim if race_course.route(loop_orders).check(punches) is :rejected(_, missing) {
     missing.section < sections.size
-      and completes_sections(sections, loop_orders, missing.section, punches)
-      and not completes_sections(sections, loop_orders, missing.section + 1, punches)
+      and completes_sections(sections, loop_orders, missing.section, controls)
+      and not completes_sections(sections, loop_orders, missing.section + 1, controls)
   }
 
   assigned = race_course.route(loop_orders)
@@ -62,7 +65,10 @@ pub proof fn stray_punch_does_no_harm(
   if assigned.check(punches) is :accepted(matches) {
     chosen = matches.map(met => met.punch)
     moved = chosen.map(at => if at >= stray { Size.of(at + 1) else 0 } else { at })
-    is_met_by(assigned.visits, with_stray, Reading { chosen: moved })
+    is_met_by(assigned.visits, punched_controls(assigned.spares, with_stray), Reading {
+      chosen: moved,
+    })
+
     accepted_if_it_can_be_met(assigned, with_stray)
   }
 }
@@ -74,16 +80,18 @@ pub proof fn nothing_can_be_left_out(
   loop_orders: [List<Text>],
   punches: [Control],
 ) {
+  spec controls = punched_controls(race_course.spares, punches)
+
   claim if race_course.route(loop_orders) returns assigned {
     if assigned.check(punches) is :accepted(_) {
-      every section in race_course.sections { has_punches_for(section, punches) }
+      every section in race_course.sections { has_punches_for(section, controls) }
     }
   }
 
   if course.are_valid_orders(race_course.sections, loop_orders) {
     accepts_exactly_the_valid_runs(race_course, loop_orders, punches)
     completed_sections_have_punches(
-      race_course.sections, loop_orders, race_course.sections.size, punches,
+      race_course.sections, loop_orders, race_course.sections.size, controls,
     )
   }
 }

@@ -20,7 +20,8 @@ proof fn is_met_by(visits: [Visit], punches: [Control], reading: Reading) {
 }
 
 proof fn accepted_if_it_can_be_met(assigned: Route, punches: [Control]) {
-  claim (assigned.check(punches) is :accepted(_)) == can_be_met(assigned.visits, punches)
+  claim (assigned.check(punches) is :accepted(_))
+    == can_be_met(assigned.visits, punched_controls(assigned.spares, punches))
 }
 
 // Takes the sections off the end one at a time, and cuts the punches where each one begins.
@@ -311,24 +312,29 @@ proof fn sections_met_by_ruling(
   count: Size,
   punches: [Control],
 ) {
+  spec controls = punched_controls(assigned.spares, punches)
+
   require count <= sections.size,
     assigned.visits == course.required_visits(sections, loop_orders, sections.size)
+
   claim if assigned.check(punches) is :rejected(_, missing) {
-    completes_sections(sections, loop_orders, count, punches) == (count <= missing.section)
+    completes_sections(sections, loop_orders, count, controls) == (count <= missing.section)
   }
 
   opening = course.required_visits(sections, loop_orders, count)
-  course_can_be_met(sections, loop_orders, count, punches)
+  course_can_be_met(sections, loop_orders, count, controls)
   visits_are_in_their_sections(sections, loop_orders, count)
   earlier_sections_come_first(sections, loop_orders, count, sections.size)
   if assigned.check(punches) is :rejected(matches, missing) {
     prove (opening.size <= matches.size) == (count <= missing.section)
     if opening.size <= matches.size {
-      is_met_by(opening, punches, Reading { chosen: matches.map(met => met.punch)[..opening.size] })
+      is_met_by(opening, controls, Reading {
+        chosen: matches.map(met => met.punch)[..opening.size],
+      })
     } else {
-      prove every reading: Reading { not meets_all(opening, punches, reading.chosen) } by {
-        if meets_all(opening, punches, reading.chosen) {
-          prove route.satisfies(assigned.visits, punches, reading.chosen)
+      prove every reading: Reading { not meets_all(opening, controls, reading.chosen) } by {
+        if meets_all(opening, controls, reading.chosen) {
+          prove route.satisfies(assigned.visits, controls, reading.chosen)
         }
       }
     }
