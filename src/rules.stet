@@ -96,6 +96,88 @@ pub proof fn nothing_can_be_left_out(
   }
 }
 
+// It makes no difference to a runner which of a control's units they punched. `punches` is the card
+// `own`, with any of its punches made at a spare instead.
+pub proof fn any_unit_will_do(
+  sections: List<Section>,
+  spare_units: [Spare],
+  loop_orders: [List<Text>],
+  own: [Control],
+  punches: [Control],
+) {
+  require punches.size == own.size,
+    every i in 0..own.size {
+      punches[i] == own[i] or is_spare_for(spare_units, punches[i], own[i])
+    }
+
+  claim if Course(sections, spare_units) returns race_course
+      and race_course.route(loop_orders) returns assigned {
+    (assigned.check(punches) is :accepted(_)) == (assigned.check(own) is :accepted(_))
+  }
+
+  if Course(sections, spare_units) returns race_course
+      and race_course.route(loop_orders) returns assigned {
+    prove punched_controls(assigned.spares, punches) == punched_controls(assigned.spares, own)
+    accepted_if_it_can_be_met(assigned, punches)
+    accepted_if_it_can_be_met(assigned, own)
+  }
+}
+
+// Putting out spares never disqualifies a runner who would have been accepted without them.
+pub proof fn spares_reject_nobody(
+  without: Route,
+  race_course: Course,
+  loop_orders: [List<Text>],
+  punches: [Control],
+) {
+  spec sections = race_course.sections
+
+  // `without` is the runner's route on the same course with no spares.
+  require without.visits == course.required_visits(sections, loop_orders, sections.size)
+  require without.spares.is_empty()
+
+  claim if race_course.route(loop_orders) returns assigned
+      and without.check(punches) is :accepted(_) {
+    assigned.check(punches) is :accepted(_)
+  }
+
+  if race_course.route(loop_orders) returns assigned
+      and without.check(punches) is :accepted(matches) {
+    visits_are_on_course(sections, loop_orders, sections.size)
+    chosen = matches.map(met => met.punch)
+    is_met_by(assigned.visits, punched_controls(assigned.spares, punches), Reading { chosen })
+    accepted_if_it_can_be_met(assigned, punches)
+  }
+}
+
+// Spares let nobody skip a control: an accepted card has its own code, or that of a spare for it.
+pub proof fn spares_excuse_no_control(
+  sections: List<Section>,
+  spare_units: [Spare],
+  loop_orders: [List<Text>],
+  punches: [Control],
+  control: Control,
+) {
+  require course.is_on_course(sections, control)
+  require every code in punches {
+    code != control and not is_spare_for(spare_units, code, control)
+  }
+
+  claim if Course(sections, spare_units) returns race_course
+      and race_course.route(loop_orders) returns assigned {
+    assigned.check(punches) is :rejected(_, _)
+  }
+
+  if Course(sections, spare_units) returns race_course {
+    nothing_can_be_left_out(race_course, loop_orders, punches)
+    prove not punched_controls(race_course.spares, punches).has(control)
+  }
+}
+
+pub spec fn is_spare_for(spare_units: [Spare], code: Control, control: Control) -> Bool {
+  any spare in spare_units { spare.code == code and spare.control == control }
+}
+
 // No course asks a runner to punch a control again without leaving it. The exception is where a
 // group of several controls meets another section, since the group may be run in another order.
 pub proof fn no_visit_is_doubled(race_course: Course, loop_orders: [List<Text>]) {

@@ -520,3 +520,14 @@ proof fn butterfly_is_not_doubled(butterfly: Butterfly, index: Size, order: [Tex
         + course.loop_visits(butterfly.center, name, course.loop_controls(butterfly, name), index)
   }
 }
+
+proof fn visits_are_on_course(sections: [Section], loop_orders: [List<Text>], count: Size) {
+  require count <= sections.size
+  claim every visit in course.required_visits(sections, loop_orders, count) {
+    course.is_on_course(sections, visit.control)
+  }
+
+  decreases count
+
+  if count > 0 { visits_are_on_course(sections, loop_orders, count - 1) }
+}
