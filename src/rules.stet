@@ -118,8 +118,6 @@ pub proof fn any_unit_will_do(
   if Course(sections, spare_units) returns race_course
       and race_course.route(loop_orders) returns assigned {
     prove punched_controls(assigned.spares, punches) == punched_controls(assigned.spares, own)
-    accepted_if_it_can_be_met(assigned, punches)
-    accepted_if_it_can_be_met(assigned, own)
   }
 }
 
@@ -146,7 +144,6 @@ pub proof fn spares_reject_nobody(
     visits_are_on_course(sections, loop_orders, sections.size)
     chosen = matches.map(met => met.punch)
     is_met_by(assigned.visits, punched_controls(assigned.spares, punches), Reading { chosen })
-    accepted_if_it_can_be_met(assigned, punches)
   }
 }
 
