@@ -69,6 +69,40 @@ Two mistakes can go unnoticed. A file has no closing line, so one that was cut s
 as if it were whole. And a card whose codes are pasted twice on one line reads as one card with
 repeated punches, so `punches 32 31 32 31` passes `sequence 31 32`.
 
+### Spare units
+
+If a control's unit fails, and the crew puts out one that records another code, add a `spare` line
+to the course.
+
+examples/mended.course:
+```
+sequence 31 32 33
+spare 132 for 32    # The unit at 32 failed, and one that records 132 was put out.
+```
+A punch with code 132 then counts as a punch at control 32, at any of its visits, and 32 itself
+still counts. The report, with or without `--account`, reads as if those punches had the control's
+own code. It then lists them all, counted or not, so that it can be matched to the card. For
+`punches 31 132 99 33`:
+```
+$ tmp/main examples/mended.course examples/dag.run
+ACCEPTED
+
+visit  control  punch  requirement
+    1       31      1  section 1, fixed order
+    2       32      2  section 1, fixed order
+    3       33      4  section 1, fixed order
+
+Punches not counted: 3 (control 99)
+
+Punches at spare units: 2 (code 132, control 32)
+```
+A control may have several spares, each on its own line, and repeating a line changes nothing. The
+line may stand anywhere in the file. It isn't a section, and it doesn't end a butterfly's loops.
+
+The course is refused, with the line's number, if the line has any other form or the control after
+`for` isn't on the course. It's also refused if the spare's code is that of another control on the
+course, or of a spare for another control, since a card couldn't show which of the two was visited.
+
 ### A full account
 
 With `--account`, a rejection lists every missing visit. An accepted run, the exit codes and the
@@ -97,7 +131,7 @@ The account reads the card so that as few visits as possible are missing, and NO
 are settled. So its first missing visit may come before the one that the plain ruling names. Each
 missing visit gets the first of these reasons that applies:
 - `never punched`: the card has no punch at that control.
-- `out of order`, with the uncounted punches at that control. A punch with the same code as the one
+- `out of order`, with the uncounted punches at that control. A punch at the same control as the one
   just before it is only a double punch, and is left out.
 - `no fresh punch`.
 
@@ -146,20 +180,39 @@ src/punchcheck.stet lists the whole interface.
 any other loop orders that fit. `missing_count()` is 0 exactly when the run is accepted, and
 `explain_account` words the report.
 
+Spares are the second argument of `Course`, which fails with `:flawed_spare` if one is refused.
+Rulings and accounts follow them, so pass the punches just as the card has them.
+```stet
+import race/punchcheck { Control, Course, Spare }
+
+fn main() {
+  course = Course([:sequence([31, 32, 33])], [Spare { code: 132, control: 32 }])
+  punches: List<Control> = [31, 132, 99, 33]
+  ruling = course.route([]).check(punches)
+  Console.print(punchcheck.explain(ruling, punches, course.spares))
+}
+```
+Give `explain` the course's spares, as here, whenever it may have some, as any course from
+`read_course` may. A `Ruling` doesn't hold them, so without them `explain` takes a spare's punch for
+a stray one, and may say that its control was never punched. An `Account` does hold them, so
+`explain_account` needs nothing more. `course.spares.control_of(code)` gives any punch's control.
+
 A check takes time in proportion to the number of punches times the size of the largest group. A
 group of 1,000 controls takes about a millisecond, and one of 100,000 about two seconds.
 
 ## What's proved, and what's tested
 
-The proofs begin at a course's sections, a runner's loop orders and their punches, as values in the
-library. They end at the `Ruling` or the `Account`. The files before that and the report after it
-are only tested, apart from one rule. It's proved that a run file is read only if exactly one of its
-lines is a `punches` line, and that the run's punches are that line's. Splitting a file into lines
-and words, and reading its codes, are only tested.
+The proofs begin at a course's sections and spares, a runner's loop orders and their punches, as
+values in the library. They end at the `Ruling` or the `Account`. The files before that and the
+report after it are only tested, apart from one rule. It's proved that a run file is read only if
+exactly one of its lines is a `punches` line, and that the run's punches are that line's. Splitting
+a file into lines and words, and reading its codes, are only tested.
 
-Proved, for every course, loop orders and punches:
+Proved, for every course, loop orders and punches, where a punch with a spare's code is a punch at
+that spare's control:
 - A course is refused exactly when it has one of the flaws that NOTES.md lists, and the refusal
-  points to the first flawed section. Any other course is kept as it was given.
+  points to the first flawed section, or else to the first flawed spare. Any other course is kept as
+  it was given: each spare's code stands for its control, and every other code for itself.
 - Loop orders are accepted exactly when there's one for each butterfly, which names each of its
   loops once and nothing else.
 - The runner's route has all the course's visits in the course's order, and no others. Each
@@ -172,8 +225,10 @@ Proved, for every course, loop orders and punches:
   punch for every visit of its section, in order unless it's a free-order group. src/rules.stet has
   this definition.
 - Adding a punch anywhere to an accepted run leaves it accepted.
-- Nobody is accepted who never punched one of the course's controls, or who has fewer than n + 1
-  punches at the center of a butterfly with n loops.
+- It makes no difference to whether a run is accepted which of a control's units was punched. A run
+  that would be accepted without the course's spares is accepted with them.
+- Nobody is accepted who punched none of the units of one of the course's controls, or who has fewer
+  than n + 1 punches at the center of a butterfly with n loops.
 - The punches that a ruling gives for its visits are at the right controls and in a valid order, and
   none counts twice. Each is the earliest that could serve, given those for the visits before it.
 - A rejection names the first visit that can't be met along with those before it, however the
@@ -189,10 +244,11 @@ Proved, for every course, loop orders and punches:
 
 Only tested:
 - Reading the files. Drawn courses and runs are written in varied layouts, and have to read back the
-  same. A misspelled keyword or control, or a second `punches` line, has to be reported with its
-  line.
+  same. A misspelled keyword or control, a flawed spare or a second `punches` line has to be
+  reported with its line.
 - The report. On drawn races, each of its rows, punch numbers and reasons is checked against the
-  course and the card.
+  course and the card. With spares, it has to read as it does for the controls' own codes, and then
+  list the punches at spare units.
 - How an account settles ties, and that its punches are the earliest. On short drawn races, it's
   compared with a model that ranks every valid reading.
 - The reason for each missing visit.

@@ -1,0 +1,1 @@
+punches 31 132 99 33
