@@ -208,8 +208,9 @@ report after it are only tested, apart from one rule. It's proved that a run fil
 exactly one of its lines is a `punches` line, and that the run's punches are that line's. Splitting
 a file into lines and words, and reading its codes, are only tested.
 
-Proved, for every course, loop orders and punches, where a punch with a spare's code is a punch at
-that spare's control:
+In all these rules, a punch with a spare's code counts as a punch at that spare's control.
+
+Proved, for every course and every run:
 - A course is refused exactly when it has one of the flaws that NOTES.md lists, and the refusal
   points to the first flawed section, or else to the first flawed spare. Any other course is kept as
   it was given: each spare's code stands for its control, and every other code for itself.
@@ -239,8 +240,9 @@ that spare's control:
   reading of the card has fewer missing visits.
 - An account has no missing visit exactly when the run is accepted. It then has the ruling's own
   punches, and no other loop orders.
-- `Course(...)`, `route` and `check` always end, and never panic, given enough memory. So does the
-  search for an account's reading.
+- `Course(...)`, `route` and `check` always end, and never panic, given enough memory. In
+  `account_for`, that's proved only of the search for the fewest missing visits, so the two rules
+  above hold whenever it gives an answer.
 
 Only tested:
 - Reading the files. Drawn courses and runs are written in varied layouts, and have to read back the
@@ -252,6 +254,7 @@ Only tested:
 - How an account settles ties, and that its punches are the earliest. On short drawn races, it's
   compared with a model that ranks every valid reading.
 - The reason for each missing visit.
+- That an `Account` holds its course's spares, which its report needs.
 - That other loop orders are found whenever some fit, and which are chosen. They're compared with a
   model that tries every choice of orders.
 - Which flaw or mistake a refusal names, its control and loop, and its wording.
@@ -266,3 +269,4 @@ Checked at run time:
 - Other loop orders are shown only if the card would be accepted under them, with the other
   butterflies as assigned. On every call that finds some, `check` rules on the card under those
   orders, and `account_for` panics if it's rejected. It's proved that this check is never skipped.
+  That it's made on the same orders that the account shows is only tested.
