@@ -50,3 +50,46 @@ and README.md now gives them:
 - The claim about other loop orders shares `orders_as_shown` with the check at run time. In a copy
   where that gave the assigned orders, the claim was still proved. Tests caught that too.
 - `account_for` as a whole isn't proved to end, or never to panic.
+
+## 2027-01-06, at 8a4ed13 (a second look)
+
+**No bug found.** This review looked where the one above didn't. It didn't go over what README.md
+calls proved again.
+
+### What was tried
+- 10,000 races of a real size, up to 126 visits, with groups of up to nine, several butterflies of
+  up to seven loops, and spares. Each card was a clean run, which could have loops swapped, punches
+  dropped or moved, and strays. Every report and exit code matched a new model, with and without
+  `--account`. Of those cards, 1,796 fitted other loop orders, 382 of them in several butterflies.
+- 3,000 such races without spares, against the builds from before spares and from before accounts.
+  The output was the same.
+- The command line: missing, extra and misspelled arguments, odd file names, folders, a link to
+  itself, standard input, a pipe that stalls for 35 seconds, closed or full standard error, and
+  output sent to the run file.
+- Text from other programs: no-break and zero-width spaces, commas, signs, times, other scripts'
+  digits, UTF-16, Latin-1, a wrapped card and two files joined. Each was refused with exit code 2.
+- Eight shapes of account that were chosen to be slow, such as the longest lists of reasons and six
+  loops that differ only at their ends. They took up to 0.07 s with 2,000 visits and punches, and
+  0.7 s with 8,000. Also 200,000 codes that share their low bits, 300,000 lines that end in CR or
+  U+2028, and a blank card for a million controls, each in under a second.
+- The library, with what no file can hold: loop names that are empty or have spaces or line breaks,
+  a card that's a slice of a longer list, and one route used for a million runners.
+
+### More known gaps, for the owner to decide
+The six above still stand, since the code hasn't changed. README.md or NOTES.md names each of these
+too, so none is counted as a bug. Each was seen.
+
+7. **A spare's code counts whenever it was punched.** On `sequence 31 32 33` / `spare 132 for 32`,
+   `punches 31 132 33` is accepted. If unit 132 stood at another course's control until it was
+   moved, that includes a runner who punched it there by mistake, and never reached 32.
+8. **A card that wasn't cleared can pass.** On `sequence 31 32 33`, `punches 31 32 33 31 33` is
+   accepted, though the first three may be from an earlier run, and this one skipped 32.
+9. **A control that's written with `#` is dropped, with the rest of its line.** `sequence 31 32 #33`
+   accepts `punches 31 32`. On `sequence 31 32 33`, `punches 31 #32 33` is told that 32 was never
+   punched.
+10. **A plain ruling can list a group's good punches as not counted.** On `any-order 41 42 43` /
+    `sequence 31`, `punches 42 43 31` rightly names 41, but shows no table, and lists all three
+    punches as not counted. `--account` counts all three.
+11. **Two that earlier tickets settled still give no warning.** `sequence 31` / `any-order 31 32` /
+    `sequence 31` rejects `punches 31 32 31`. And a clean run of seven loops in the wrong order gets
+    no line about loop order, nor one to say that other orders weren't tried.
