@@ -361,3 +361,34 @@ test "a mistake in a spare gives no ruling" with scenarios {
     expect run_command("course run") == refusal("course: {message}")
   })
 }
+
+// A refusal is the same with or without --account.
+fn expect_refusal(course: Str, run: Str, message: Str) {
+  with_tool(() => {
+    write_file("course", course)
+    write_file("run", run)
+    expect run_command("course run") == refusal(message)
+    expect run_command("--account course run") == refusal(message)
+  })
+}
+
+test "a control that's written with # gives no ruling" with scenarios {
+  (course, run, place): (Text, Text, Text) = each(
+    ("sequence 31 32 #33", "punches 31 32", "course: line 1"),
+    ("sequence 31 32#33", "punches 31 32", "course: line 1"),
+    ("sequence #31 #32", "punches 31 32", "course: line 1"),
+    ("butterfly 100\nloop A 51 #52", "loops A\npunches 100 51 100", "course: line 2"),
+    ("sequence 31 32 33", "punches 31 #32 33", "run: line 1"),
+  )
+  advice = "drop the # from a control, or put a space after it for a comment"
+  expect_refusal(course, run, "{place}: {advice}")
+}
+
+test "any other comment may hold a number" with scenarios {
+  with_tool(() => {
+    write_file("course", "#33 was taken in\nsequence 31 32 # 33\nsequence 34 #see #35")
+    write_file("run", "punches 31 32 34 # bib #7")
+    shown = run_command("course run")
+    expect shown.exit_code == 0 and punches_of(shown.stdout) == "1 2 3"
+  })
+}
