@@ -62,13 +62,13 @@ pub fn lay_out(edit rng: random.Rng, lines: [Words]) -> File {
   var file = File { text: one_of(edit rng, ["", "\u{feff}"]), line_numbers: [] }, number = 1
   for index, words in lines {
     while rng.below(3) == 0 {
-      file.text.add(random_comment(edit rng))
+      file.text.add(one_of(edit rng, comments + ["#31", "  #31 was taken in"]))
       end_line(edit rng, edit file.text)
       number += 1
     }
 
     file.text.add(one_of(edit rng, ["", "  ", "\t"]))
-    file.text.add(words.join(one_of(edit rng, [" ", "   ", "\t"])) + random_comment(edit rng))
+    file.text.add(words.join(one_of(edit rng, [" ", "   ", "\t"])) + one_of(edit rng, comments))
     if index < lines.size - 1 or rng.below(2) == 0 { end_line(edit rng, edit file.text) }
     file.line_numbers.push(number)
     number += 1
@@ -97,8 +97,18 @@ fn end_line(edit rng: random.Rng, edit text: Text) {
   text.add(end)
 }
 
-fn random_comment(edit rng: random.Rng) -> Text {
-  one_of(edit rng, ["", "", " ", "#", "#31", " # sequence 32", "# punches 33 # 34", "\t# löops A"])
-}
+// These may follow a line's words. One that begins as #31 does needs a line of its own.
+const comments: List<Text> = [
+  "",
+  "",
+  " ",
+  "#",
+  "# 31",
+  "##31",
+  " #see #31",
+  " # sequence 32",
+  "# punches 33 # 34",
+  "\t# löops A",
+]
 
 pub fn one_of(edit rng: random.Rng, choices: [Text]) -> Text { choices[rng.below(choices.size)] }

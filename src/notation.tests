@@ -64,6 +64,11 @@ fn course_error(text: Str) -> Text {
   "no error"
 }
 
+fn run_error(text: Str) -> Text {
+  _ = read_run(text) catch e { return e.text() }
+  "no error"
+}
+
 test "a mistake in a course is reported with its line" {
   expect course_error("# nothing yet\n") == "the course has no controls"
   expect course_error("\nscore 31")
@@ -260,4 +265,46 @@ test "a course with a line or a word out of place is refused, or else read word 
 fn expect_no_word_lost(edit rng: random.Rng, lines: [Words]) {
   parsed = read_course(lay_out(edit rng, lines).text) catch _ { return }
   expect course_lines(parsed.sections) == lines
+}
+
+const drop_the_mark = "drop the # from a control, or put a space after it for a comment"
+
+// Writes each number in turn with a #, whatever it stands for, and with or without a space before.
+fn expect_marked_numbers_refused(edit rng: random.Rng, lines: [Words], error_in: fn(Str) -> Text) {
+  for index, words in lines {
+    for at, word in words {
+      if not word[0].is_digit() { continue }
+      var marked = copy lines
+      marked[index][at] = "#{word}"
+      if rng.below(2) == 0 { marked[index][at - 1] += marked[index].remove(at) }
+
+      file = lay_out(edit rng, marked)
+      expect error_in(file.text) == "line {file.line_numbers[index]}: {drop_the_mark}"
+    }
+  }
+}
+
+test "a number that's written with # anywhere in a course is reported with its line" (seed: u64) {
+  var rng = random.new(seed)
+  race = random_race(edit rng, varied_codes)
+  var lines = course_lines(race.sections)
+  add_spare_lines(edit rng, edit lines, random_spares(edit rng, race))
+  expect_marked_numbers_refused(edit rng, lines, course_error)
+}
+
+test "a number that's written with # anywhere in a run is reported with its line" (seed: u64) {
+  var rng = random.new(seed)
+  loop_orders = random_race(edit rng).loop_orders
+  punches = random_controls(edit rng, varied_codes, rng.below(20))
+  expect_marked_numbers_refused(edit rng, run_lines(edit rng, loop_orders, punches), run_error)
+}
+
+test "a comment may begin with any character but a digit" {
+  var refused = ""
+  for code in 0..=0x10ffff {
+    char = Char.of(u32(code)) else continue
+    if run_error("punches 31 #{char}") != "no error" { refused.push_char(char) }
+  }
+
+  expect refused == "0123456789"
 }
