@@ -26,6 +26,7 @@
 12. It makes no difference to whether I'm accepted which of a control's units I punched.
 13. A course without spares gets the same rulings and accounts as it did before there were spares,
     and as fast.
+14. A value that's written as `#33` on a line with a keyword is never dropped silently.
 
 ## Other rules
 - A plain ruling names the first visit that can't be met together with those before it, however the
@@ -69,5 +70,8 @@
   number. A blank card is a `punches` line with no codes.
 - A file needs no closing line.
 - Files are UTF-8, `#` starts a comment, and 031 is the same control as 31.
+- A line that has one of its file's keywords is refused if its first `#` is directly followed by a
+  digit from 0 to 9. That's named before any other mistake on the line. A line that begins with any
+  other word is refused for that word.
 - A line, and any comment on it, ends at any of Unicode's line breaks: LF, CR LF, a CR by itself,
   a vertical tab, a form feed, U+0085, U+2028 or U+2029. Each counts in a message's line number.

@@ -65,6 +65,11 @@ just 31, 32, 31 is rejected, and nothing warns you about the course.
 Control codes are whole numbers from 0. A run file has exactly one `punches` line, with the whole
 card in the order that it was punched. Its `loops` lines may come before or after that.
 
+In either file, `#` starts a comment. But a line that has a keyword is refused if its first `#` is
+directly followed by a digit, as in `sequence 31 32 #33`, since a control would be lost. Every other
+comment stays one, and nothing in it is read. So `sequence 31 32 # 33` has no control 33, and a line
+that begins with `#33` is ignored.
+
 Two mistakes can go unnoticed. A file has no closing line, so one that was cut short may be judged
 as if it were whole. And a card whose codes are pasted twice on one line reads as one card with
 repeated punches, so `punches 32 31 32 31` passes `sequence 31 32`.
@@ -246,8 +251,8 @@ Proved, for every course and every run:
 
 Only tested:
 - Reading the files. Drawn courses and runs are written in varied layouts, and have to read back the
-  same. A misspelled keyword or control, a flawed spare or a second `punches` line has to be
-  reported with its line.
+  same. A misspelled keyword or control, a number that's written with `#`, a flawed spare or a
+  second `punches` line has to be reported with its line.
 - The report. On drawn races, each of its rows, punch numbers and reasons is checked against the
   course and the card. With spares, it has to read as it does for the controls' own codes, and then
   list the punches at spare units.

@@ -15,6 +15,7 @@ pub type Problem =
   | not_a_course_keyword(Text)
   | not_a_run_keyword(Text)
   | not_a_control(Text)
+  | control_in_comment
   | not_one_center
   | unnamed_loop
   | loop_outside_butterfly
@@ -40,6 +41,7 @@ Problem is Shown {
         "expected sequence, any-order, butterfly, loop or spare, but found {word}"
       :not_a_run_keyword(word) => "expected loops or punches, but found {word}"
       :not_a_control(word) => "expected a control code, such as 31, but found {word}"
+      :control_in_comment => "drop the # from a control, or put a space after it for a comment"
       :not_one_center => "a butterfly needs exactly one center control"
       :unnamed_loop => "a loop needs a name, and then its controls"
       :loop_outside_butterfly => "a loop has to follow a butterfly or another loop"
@@ -81,7 +83,7 @@ pub fn read_run(text: Str) -> Run {
   // A run is one card: the file has exactly one punches line, and the punches are that line's.
   claim if succeeds {
     lines_of(text).count(line => line.keyword == "punches") == 1 and every line in lines_of(text) {
-      if line.keyword == "punches" { result.punches == line.controls(line.values) }
+      if line.keyword == "punches" { result.punches == line.controls(line.values()) }
     }
   }
 
@@ -92,13 +94,16 @@ pub fn read_run(text: Str) -> Run {
     invariant lines[..index].count(earlier => earlier.keyword == "punches")
       == if card is none { 0 } else { 1 }
     invariant every earlier in lines[..index] {
-      if earlier.keyword == "punches" { card == earlier.controls(earlier.values) }
+      if earlier.keyword == "punches" { card == earlier.controls(earlier.values()) }
     }
 
     match line.keyword {
-      "loops" => loop_orders.push(line.values.map(name => Text(name)))
-      "punches" if card is none => card = line.controls(line.values)
-      "punches" => fail line.error(:second_punches)
+      "loops" => loop_orders.push(line.values().map(name => Text(name)))
+      "punches" => {
+        codes = line.values()
+        if card is not none { fail line.error(:second_punches) }
+        card = line.controls(codes)
+      }
       else => fail line.error(:not_a_run_keyword(line.keyword))
     }
   }
@@ -108,7 +113,14 @@ pub fn read_run(text: Str) -> Run {
   Run { loop_orders, punches }
 }
 
-type Line { number: Int, keyword: Str, values: List<Str> }
+// `words` are those between the keyword and any comment. Read them through `values`.
+type Line { number: Int, keyword: Str, words: List<Str>, comment_begins_with_digit: Bool }
+
+// In `sequence 31 #32`, the 32 is likelier to be a control than a comment, and mustn't be lost.
+fn Line.values(self) -> [Str] {
+  if @comment_begins_with_digit { fail @error(:control_in_comment) }
+  @words
+}
 
 // Leaves out comments and blank lines.
 fn lines_of(text: Str) -> List<Line> {
@@ -116,10 +128,11 @@ fn lines_of(text: Str) -> List<Line> {
 
   var lines = List<Line>()
   for index, line in all_lines {
-    (content, _) = line.cut('#')
+    (content, comment) = line.cut('#')
     words = content.words().list()
     keyword = words.first() else continue
-    lines.push(Line { number: index + 1, keyword, values: words[1..] })
+    comment_begins_with_digit = comment?.get(0) is some('0'..='9')
+    lines.push(Line { number: index + 1, keyword, words: words[1..], comment_begins_with_digit })
   }
 
   lines
@@ -133,10 +146,10 @@ fn is_other_line_break(char: Char) -> Bool {
 
 fn Line.section(self) -> Section {
   match @keyword {
-    "sequence" => :sequence(@controls(@values))
-    "any-order" => :any_order(@controls(@values))
+    "sequence" => :sequence(@controls(@values()))
+    "any-order" => :any_order(@controls(@values()))
     "butterfly" => {
-      [center] = @controls(@values) else fail @error(:not_one_center)
+      [center] = @controls(@values()) else fail @error(:not_one_center)
       :butterfly(Butterfly { center, loops: [] })
     }
     else => fail @error(:not_a_course_keyword(@keyword))
@@ -144,16 +157,17 @@ fn Line.section(self) -> Section {
 }
 
 fn add_loop(edit sections: List<Section>, line: Line) {
+  values = line.values()
   if edit sections.last() is some(:butterfly(butterfly)) {
-    name = line.values.first() else fail line.error(:unnamed_loop)
-    butterfly.loops.push(Loop { name, controls: line.controls(line.values[1..]) })
+    name = values.first() else fail line.error(:unnamed_loop)
+    butterfly.loops.push(Loop { name, controls: line.controls(values[1..]) })
   } else {
     fail line.error(:loop_outside_butterfly)
   }
 }
 
 fn Line.spare(self) -> Spare {
-  [code, "for", control] = @values else fail @error(:malformed_spare)
+  [code, "for", control] = @values() else fail @error(:malformed_spare)
   Spare { code: @control(code), control: @control(control) }
 }
 

@@ -308,3 +308,13 @@ test "a comment may begin with any character but a digit" {
 
   expect refused == "0123456789"
 }
+
+test "a control with # is a line's first mistake, unless the line has no keyword" {
+  expect course_error(each("sequence 3x #33", "loop A #51")) == "line 1: {drop_the_mark}"
+  expect run_error("punches 31\npunches #32") == "line 2: {drop_the_mark}"
+  expect read_run("punches 31\n32 #33") fails ReadError.at_line(2, :not_a_run_keyword("32"))
+  expect read_course("score 31\nsequence #32") fails ReadError.at_line(
+    1,
+    :not_a_course_keyword("score"),
+  )
+}
