@@ -392,3 +392,20 @@ test "any other comment may hold a number" with scenarios {
     expect shown.exit_code == 0 and punches_of(shown.stdout) == "1 2 3"
   })
 }
+
+test "a loop whose name looks like a control gives no ruling" with scenarios {
+  name = each("51", "031")
+  expect_refusal(
+    "butterfly 100\nloop {name} 52\nloop 61 62",
+    "loops {name} 61\npunches 100 52 100 62 100",
+    "course: line 2: a loop needs a name, and {name} looks like a control",
+  )
+}
+
+test "a loop may be named by a number up to 30, or by a word that begins with one" with scenarios {
+  with_tool(() => {
+    write_file("course", "butterfly 100\nloop 1 51\nloop 30 61\nloop 71a 71")
+    write_file("run", "loops 30 1 71a\npunches 100 61 100 51 100 71 100")
+    expect run_command("course run").exit_code == 0
+  })
+}

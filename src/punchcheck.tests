@@ -102,3 +102,9 @@ test "a spare for a control that isn't on the course is refused" {
 
   panic("the course wasn't refused")
 }
+
+test "a course that's built in code may name a loop like a control" {
+  loops: List<Loop> = [Loop { name: "51", controls: [52] }]
+  race_course = Course([:butterfly(Butterfly { center: 100, loops })])
+  expect counted_punches(race_course.route([["51"]]).check([100, 52, 100])) == [1, 2, 3]
+}
