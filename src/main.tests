@@ -3,7 +3,7 @@
 import random
 import server/scenarios { CommandResult, run_command, start_command, write_file }
 import ./files { course_lines, lay_out, run_lines }
-import ./races { Race, random_race, random_runs, random_valid_run }
+import ./races { Race, random_file_race, random_runs, random_valid_run }
 
 const course_text = "sequence 31\nany-order 41 42\nbutterfly 100\nloop A 51\nloop B 61\n"
 const run_text = "loops B A\npunches 31 42 41 100 61 100 51 100\n"
@@ -98,7 +98,7 @@ fn write_race(edit rng: random.Rng, race: Race, punches: [punchcheck.Control]) {
 test "a race that's written to files gets the ruling that it gets in code" (seed: u64)
     with scenarios {
   var rng = random.new(seed)
-  race = random_race(edit rng)
+  race = random_file_race(edit rng)
   assigned = punchcheck.Course(race.sections).route(race.loop_orders)
   with_tool(() => {
     // The first run is valid, and the next is random.
@@ -119,7 +119,7 @@ test "a race that's written to files gets the ruling that it gets in code" (seed
 test "a mistake in any butterfly's order names that butterfly, and gives no ruling" (seed: u64)
     with scenarios {
   var rng = random.new(seed)
-  race = random_race(edit rng)
+  race = random_file_race(edit rng)
   punches = random_valid_run(edit rng, race)
   with_tool(() => {
     for index, order in race.loop_orders {

@@ -1,7 +1,7 @@
 import random
 import unicode
 import ./files { Words, add_spare_lines, course_lines, lay_out, one_of, run_lines }
-import ./races { random_controls, random_race, random_spares }
+import ./races { random_controls, random_file_race, random_race, random_spares }
 
 const sample_course = """
   # The long course
@@ -130,13 +130,13 @@ const varied_codes: List<Control> = [
 
 test "a course is read back as it was written, in any layout" (seed: u64) {
   var rng = random.new(seed)
-  race = random_race(edit rng, varied_codes, 8)
+  race = random_file_race(edit rng, varied_codes, 8)
   expect read_course(lay_out(edit rng, course_lines(race.sections)).text).sections == race.sections
 }
 
 test "a course's spares are read back, wherever their lines stand" (seed: u64) {
   var rng = random.new(seed)
-  race = random_race(edit rng, varied_codes, 8)
+  race = random_file_race(edit rng, varied_codes, 8)
   spare_units = random_spares(edit rng, race)
   var lines = course_lines(race.sections)
   add_spare_lines(edit rng, edit lines, spare_units)
@@ -145,7 +145,7 @@ test "a course's spares are read back, wherever their lines stand" (seed: u64) {
 
 test "a flawed spare anywhere in a course is reported with its line" (seed: u64) {
   var rng = random.new(seed)
-  race = random_race(edit rng)
+  race = random_file_race(edit rng)
   var lines = course_lines(race.sections)
   add_spare_lines(edit rng, edit lines, random_spares(edit rng, race))
   index = rng.below(lines.size + 1)
@@ -201,7 +201,7 @@ fn misspell(edit rng: random.Rng, edit lines: List<Words>) -> (Int, Text) {
 
 test "a misspelled word anywhere in a course is reported with its line" (seed: u64) {
   var rng = random.new(seed)
-  var lines = course_lines(random_race(edit rng, varied_codes, 8).sections)
+  var lines = course_lines(random_file_race(edit rng, varied_codes, 8).sections)
   (index, word) = misspell(edit rng, edit lines)
   problem: Problem = if lines[index][0] == word {
     :not_a_course_keyword(word)
@@ -233,8 +233,8 @@ test "a misspelled word anywhere in a run is reported with its line" (seed: u64)
 
 test "a flaw anywhere in a course is reported at its section's line" (seed: u64) {
   var rng = random.new(seed)
-  earlier = course_lines(random_race(edit rng).sections)
-  later = course_lines(random_race(edit rng).sections)
+  earlier = course_lines(random_file_race(edit rng).sections)
+  later = course_lines(random_file_race(edit rng).sections)
   flawed: List<Words> = each([["sequence"]], [["any-order"]], [["butterfly", "100"]])
   flaw: Flaw = if flawed[0][0] == "butterfly" { :no_loops } else { :no_controls }
 
@@ -247,7 +247,7 @@ test "a course with a line or a word out of place is refused, or else read word 
   seed: u64,
 ) {
   var rng = random.new(seed)
-  lines = course_lines(random_race(edit rng).sections)
+  lines = course_lines(random_file_race(edit rng).sections)
   for index in 0..lines.size {
     var moved = copy lines
     line = moved.remove(index)
@@ -286,7 +286,7 @@ fn expect_marked_numbers_refused(edit rng: random.Rng, lines: [Words], error_in:
 
 test "a number that's written with # anywhere in a course is reported with its line" (seed: u64) {
   var rng = random.new(seed)
-  race = random_race(edit rng, varied_codes)
+  race = random_file_race(edit rng, varied_codes)
   var lines = course_lines(race.sections)
   add_spare_lines(edit rng, edit lines, random_spares(edit rng, race))
   expect_marked_numbers_refused(edit rng, lines, course_error)
@@ -317,4 +317,32 @@ test "a control with # is a line's first mistake, unless the line has no keyword
     1,
     :not_a_course_keyword("score"),
   )
+}
+
+fn looks_like_control(number: Int, name: Str) -> Text {
+  "line {number}: a loop needs a name, and {name} looks like a control"
+}
+
+test "any loop that has lost its name is reported, unless it begins below 31" (seed: u64) {
+  var rng = random.new(seed)
+  lines = course_lines(random_file_race(edit rng, varied_codes, 8).sections)
+  for index, words in lines {
+    if words[0] != "loop" or words[2].to_int() is some(..=30) { continue }
+    var unnamed = copy lines
+    _ = unnamed[index].remove(1)
+    file = lay_out(edit rng, unnamed)
+    expect course_error(file.text) == looks_like_control(file.line_numbers[index], words[2])
+  }
+}
+
+test "a number names a loop only up to 30, however it's written" {
+  zeros = "0".repeat(each(0, 1, 40))
+  for number in 0..300 {
+    name = "{zeros}{number}"
+    expect course_error("butterfly 100\nloop {name} 7")
+      == if number <= 30 { Text("no error") } else { looks_like_control(2, name) }
+  }
+
+  too_large = zeros + each("9223372036854775808", "18446744073709551617", "9".repeat(100))
+  expect course_error("butterfly 100\nloop {too_large} 7") == looks_like_control(2, too_large)
 }

@@ -36,6 +36,19 @@ pub fn random_race(edit rng: random.Rng, from: [Control] = codes, most: Int = 3)
   race
 }
 
+// Draws a valid course that a file can hold, where a loop can't be named by a number above 30.
+pub fn random_file_race(edit rng: random.Rng, from: [Control] = codes, most: Int = 3) -> Race {
+  var race = random_race(edit rng, from, most)
+  for edit section in race.sections {
+    if edit section is :butterfly(butterfly) {
+      for edit each_loop in butterfly.loops { each_loop.name = each_loop.name.replace("31", "30") }
+    }
+  }
+
+  race.loop_orders = race.loop_orders.map(order => order.map(name => name.replace("31", "30")))
+  race
+}
+
 // Draws a course that may double a control, but has no other flaw.
 pub fn random_draft(edit rng: random.Rng) -> Race {
   var race = Race { sections: [], loop_orders: [] }
