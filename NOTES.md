@@ -26,7 +26,8 @@
 12. It makes no difference to whether I'm accepted which of a control's units I punched.
 13. A course without spares gets the same rulings and accounts as it did before there were spares,
     and as fast.
-14. A value that's written as `#33` on a line with a keyword is never dropped silently.
+14. A value that's written as `#33` on a line with a keyword, or a code above 30 that comes first on
+    a loop's line, is never dropped silently.
 
 ## Other rules
 - A plain ruling names the first visit that can't be met together with those before it, however the
@@ -65,7 +66,8 @@
 - A spare with its control's own code, as in `spare 32 for 32`, changes nothing. Punches with that
   code aren't listed as made at a spare unit.
 - A butterfly with n loops needs n + 1 punches at its center.
-- A loop's controls are in fixed order. Its name is case-sensitive, and in a file is one word.
+- A loop's controls are in fixed order. Its name is case-sensitive, and in a file is one word. There
+  it can't be a number above 30, of any length, that's written in just the digits 0 to 9.
 - A run file has exactly one `punches` line. A second, even with no codes, is reported with its line
   number. A blank card is a `punches` line with no codes.
 - A file needs no closing line.

@@ -70,6 +70,10 @@ directly followed by a digit, as in `sequence 31 32 #33`, since a control would 
 comment stays one, and nothing in it is read. So `sequence 31 32 # 33` has no control 33, and a line
 that begins with `#33` is ignored.
 
+A course file is refused if a loop's name is a whole number above 30, as in `loop 51 52`. Real codes
+start at 31, so that's likelier to be the first control of a loop without a name. `loop 7 8` is
+still a loop named 7, whose only control is 8. A course that's built from values may use any name.
+
 Two mistakes can go unnoticed. A file has no closing line, so one that was cut short may be judged
 as if it were whole. And a card whose codes are pasted twice on one line reads as one card with
 repeated punches, so `punches 32 31 32 31` passes `sequence 31 32`.
@@ -251,8 +255,8 @@ Proved, for every course and every run:
 
 Only tested:
 - Reading the files. Drawn courses and runs are written in varied layouts, and have to read back the
-  same. A misspelled keyword or control, a number that's written with `#`, a flawed spare or a
-  second `punches` line has to be reported with its line.
+  same. A misspelled keyword or control, a number that's written with `#`, a loop that's named like a
+  control, a flawed spare or a second `punches` line has to be reported with its line.
 - The report. On drawn races, each of its rows, punch numbers and reasons is checked against the
   course and the card. With spares, it has to read as it does for the controls' own codes, and then
   list the punches at spare units.

@@ -18,6 +18,7 @@ pub type Problem =
   | control_in_comment
   | not_one_center
   | unnamed_loop
+  | control_as_loop_name(Text)
   | loop_outside_butterfly
   | malformed_spare
   | flawed(Flaw)
@@ -44,6 +45,7 @@ Problem is Shown {
       :control_in_comment => "drop the # from a control, or put a space after it for a comment"
       :not_one_center => "a butterfly needs exactly one center control"
       :unnamed_loop => "a loop needs a name, and then its controls"
+      :control_as_loop_name(name) => "a loop needs a name, and {name} looks like a control"
       :loop_outside_butterfly => "a loop has to follow a butterfly or another loop"
       :malformed_spare => "a spare needs its code and its control, as in spare 132 for 32"
       :flawed(flaw) => flaw.text()
@@ -160,11 +162,15 @@ fn add_loop(edit sections: List<Section>, line: Line) {
   values = line.values()
   if edit sections.last() is some(:butterfly(butterfly)) {
     name = values.first() else fail line.error(:unnamed_loop)
+    if looks_like_control(name) { fail line.error(:control_as_loop_name(name)) }
     butterfly.loops.push(Loop { name, controls: line.controls(values[1..]) })
   } else {
     fail line.error(:loop_outside_butterfly)
   }
 }
+
+// Real control codes start at 31. A number that's too large for a code is no name either.
+fn looks_like_control(name: Str) -> Bool { name.parse_size_clamped() is some(31..) }
 
 fn Line.spare(self) -> Spare {
   [code, "for", control] = @values() else fail @error(:malformed_spare)

@@ -319,7 +319,7 @@ test "a control with # is a line's first mistake, unless the line has no keyword
   )
 }
 
-fn looks_like_control(number: Int, name: Str) -> Text {
+fn needs_a_name(number: Int, name: Str) -> Text {
   "line {number}: a loop needs a name, and {name} looks like a control"
 }
 
@@ -331,7 +331,7 @@ test "any loop that has lost its name is reported, unless it begins below 31" (s
     var unnamed = copy lines
     _ = unnamed[index].remove(1)
     file = lay_out(edit rng, unnamed)
-    expect course_error(file.text) == looks_like_control(file.line_numbers[index], words[2])
+    expect course_error(file.text) == needs_a_name(file.line_numbers[index], words[2])
   }
 }
 
@@ -340,9 +340,9 @@ test "a number names a loop only up to 30, however it's written" {
   for number in 0..300 {
     name = "{zeros}{number}"
     expect course_error("butterfly 100\nloop {name} 7")
-      == if number <= 30 { Text("no error") } else { looks_like_control(2, name) }
+      == if number <= 30 { Text("no error") } else { needs_a_name(2, name) }
   }
 
   too_large = zeros + each("9223372036854775808", "18446744073709551617", "9".repeat(100))
-  expect course_error("butterfly 100\nloop {too_large} 7") == looks_like_control(2, too_large)
+  expect course_error("butterfly 100\nloop {too_large} 7") == needs_a_name(2, too_large)
 }
