@@ -108,3 +108,29 @@ test "a course that's built in code may name a loop like a control" {
   race_course = Course([:butterfly(Butterfly { center: 100, loops })])
   expect counted_punches(race_course.route([["51"]]).check([100, 52, 100])) == [1, 2, 3]
 }
+
+test "a ruling is worded with its course's spares, given just the ruling and the punches" {
+  race_course = each(
+    read_course("sequence 31 32 33\nspare 132 for 32"),
+    Course([:sequence([31, 32, 33])], [Spare { code: 132, control: 32 }]),
+  )
+  too_early: List<Control> = [132, 31, 33]
+  expect explain(race_course.route([]).check(too_early), too_early) == """
+    REJECTED: no punch for visit 2, control 32 (section 1, fixed order)
+    It had to come after punch 2, at control 31.
+    Punch 1, at control 32, came too early.
+
+    visit  control  punch  requirement
+        1       31      2  section 1, fixed order
+
+    Punches not counted: 1 (control 32), 3 (control 33)
+
+    Punches at spare units: 1 (code 132, control 32)
+
+    """
+
+  in_order: List<Control> = [31, 132, 33]
+  accepted = explain(race_course.route([]).check(in_order), in_order)
+  expect accepted.starts_with("ACCEPTED\n")
+  expect accepted.ends_with("\nPunches at spare units: 2 (code 132, control 32)\n")
+}
