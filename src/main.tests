@@ -2,8 +2,11 @@
 
 import random
 import server/scenarios { CommandResult, run_command, start_command, write_file }
-import ./files { course_lines, lay_out, run_lines }
-import ./races { Race, random_file_race, random_runs, random_valid_run }
+import ./files { add_spare_lines, course_lines, lay_out, run_lines }
+import ./races {
+  Race, at_random_units, random_file_race, random_runs, random_spares, random_valid_run,
+}
+import ./spares { Spare }
 
 const course_text = "sequence 31\nany-order 41 42\nbutterfly 100\nloop A 51\nloop B 61\n"
 const run_text = "loops B A\npunches 31 42 41 100 61 100 51 100\n"
@@ -89,8 +92,15 @@ test "--account changes nothing for an accepted run or a bad file" with scenario
   })
 }
 
-fn write_race(edit rng: random.Rng, race: Race, punches: [punchcheck.Control]) {
-  write_file("course", lay_out(edit rng, course_lines(race.sections)).text)
+fn write_race(
+  edit rng: random.Rng,
+  race: Race,
+  punches: [punchcheck.Control],
+  spare_units: [Spare] = [],
+) {
+  var course = course_lines(race.sections)
+  add_spare_lines(edit rng, edit course, spare_units)
+  write_file("course", lay_out(edit rng, course).text)
   lines = run_lines(edit rng, race.loop_orders, punches)
   write_file("run", lay_out(edit rng, lines).text)
 }
@@ -99,17 +109,20 @@ test "a race that's written to files gets the ruling that it gets in code" (seed
     with scenarios {
   var rng = random.new(seed)
   race = random_file_race(edit rng)
-  assigned = punchcheck.Course(race.sections).route(race.loop_orders)
+  spare_units: List<Spare> = if each(false, true) { random_spares(edit rng, race) } else { [] }
+  race_course = punchcheck.Course(race.sections, spare_units)
+  assigned = race_course.route(race.loop_orders)
   with_tool(() => {
     // The first run is valid, and the next is random.
-    for punches in random_runs(edit rng, race).first_items(4) {
-      write_race(edit rng, race, punches)
+    for controls in random_runs(edit rng, race).first_items(4) {
+      punches = at_random_units(edit rng, spare_units, controls)
+      write_race(edit rng, race, punches, spare_units)
       ruling = assigned.check(punches)
       exit_code = if ruling is :accepted(_) { 0 } else { 1 }
       expect run_command("course run")
         == CommandResult { exit_code, stdout: punchcheck.explain(ruling, punches) }
 
-      account = punchcheck.account_for(punchcheck.Course(race.sections), race.loop_orders, punches)
+      account = punchcheck.account_for(race_course, race.loop_orders, punches)
       expect run_command("--account course run")
         == CommandResult { exit_code, stdout: punchcheck.explain_account(account, punches) }
     }
