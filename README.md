@@ -170,7 +170,7 @@ fn main() {
 
   route = course.route([["B", "A"]])  // One loop order for each butterfly.
   punches: List<Control> = [31, 42, 41, 99, 100, 61, 100, 51, 52, 100]
-  match route.check(punches) {
+  match route.check(punches).verdict {
     :accepted(matches) => for met in matches {
       Console.print("control {met.visit.control}: punch {met.punch}")
     }
@@ -198,16 +198,25 @@ fn main() {
   course = Course([:sequence([31, 32, 33])], [Spare { code: 132, control: 32 }])
   punches: List<Control> = [31, 132, 99, 33]
   ruling = course.route([]).check(punches)
-  Console.print(punchcheck.explain(ruling, punches, course.spares))
+  Console.print(punchcheck.explain(ruling, punches))
 }
 ```
-Give `explain` the course's spares, as here, whenever it may have some, as any course from
-`read_course` may. A `Ruling` doesn't hold them, so without them `explain` takes a spare's punch for
-a stray one, and may say that its control was never punched. An `Account` does hold them, so
-`explain_account` needs nothing more. `course.spares.control_of(code)` gives any punch's control.
+A `Ruling` and an `Account` each hold their course's spares, so `explain` and `explain_account`
+always give the command's words. `course.spares.control_of(code)` gives any punch's control.
 
 A check takes time in proportion to the number of punches times the size of the largest group. A
 group of 1,000 controls takes about a millisecond, and one of 100,000 about two seconds.
+
+### Code that was written for an earlier version
+
+`explain(ruling, punches)` needs no change. These no longer compile:
+
+| Before | Now |
+|-|-|
+| `explain(ruling, punches, course.spares)` | `explain(ruling, punches)` |
+| `match ruling { :accepted(matches) => ... }` | `match ruling.verdict { :accepted(matches) => ... }` |
+| `ruling is :accepted(_)` | `ruling.verdict is :accepted(_)` |
+| Building or editing a `Ruling` or an `Account` | Get it from `check` or `account_for` |
 
 ## What's proved, and what's tested
 
@@ -249,9 +258,10 @@ Proved, for every course and every run:
   reading of the card has fewer missing visits.
 - An account has no missing visit exactly when the run is accepted. It then has the ruling's own
   punches, and no other loop orders.
+- A `Ruling` and an `Account` hold their course's spares. That the report uses them is only tested.
 - `Course(...)`, `route` and `check` always end, and never panic, given enough memory. In
-  `account_for`, that's proved only of the search for the fewest missing visits, so the two rules
-  above hold whenever it gives an answer.
+  `account_for`, that's proved only of the search for the fewest missing visits, so the rules
+  about an account hold whenever it gives an answer.
 
 Only tested:
 - Reading the files. Drawn courses and runs are written in varied layouts, and have to read back the
@@ -263,7 +273,7 @@ Only tested:
 - How an account settles ties, and that its punches are the earliest. On short drawn races, it's
   compared with a model that ranks every valid reading.
 - The reason for each missing visit.
-- That an `Account` holds its course's spares, which its report needs.
+- That the library's words are the command's, on drawn races with and without spares.
 - That other loop orders are found whenever some fit, and which are chosen. They're compared with a
   model that tries every choice of orders.
 - Which flaw or mistake a refusal names, its control and loop, and its wording.

@@ -10,11 +10,11 @@ import ./spares { Spares }
 
 // `entries` has one for each of the runner's visits, in the assigned route's order. If a rejected
 // card would have been accepted under other loop orders, `other_orders` has those that differ.
-// `spares` are the course's.
-pub data Account {
-  entries: List<Entry>,
-  other_orders: List<OtherOrder>,
-  spares: Spares = Spares {},
+// `spares` are the course's. Only `account_for` makes one, so they can't be left out.
+pub type Account {
+  pub readonly entries: List<Entry>,
+  pub readonly other_orders: List<OtherOrder>,
+  pub readonly spares: Spares,
 }
 
 pub data Entry { visit: Visit, outcome: Outcome }
@@ -61,7 +61,7 @@ pub fn account_for(race_course: Course, loop_orders: [List<Text>], punches: [Con
 
   // Nothing is missing exactly when the run is accepted, and then the punches are the ruling's.
   claim if succeeds {
-    match race_course.route(loop_orders).check(punches) {
+    match race_course.route(loop_orders).check(punches).verdict {
       :accepted(matches) => result.missing_count() == 0
         and result.punches() == matches.map(met => some(met.punch))
         and result.other_orders.is_empty()
@@ -72,16 +72,19 @@ pub fn account_for(race_course: Course, loop_orders: [List<Text>], punches: [Con
   // Other loop orders are shown only if the card would be accepted under them.
   claim if succeeds and not result.other_orders.is_empty() {
     race_course.route(orders_as_shown(race_course.sections, loop_orders, result.other_orders))
-        .check(punches)
+        .check(punches).verdict
       is :accepted(_)
   }
+
+  // It has the course's spares.
+  claim if succeeds { identical(result.spares, race_course.spares) }
 
   assigned = race_course.route(loop_orders)
 
   // An accepted run needs no search, however long it is.
-  if assigned.check(punches) is :accepted(matches) {
+  if assigned.check(punches).verdict is :accepted(matches) {
     entries = matches.map(met => Entry { visit: met.visit, outcome: :met(met.punch) })
-    return Account { entries, other_orders: [], spares: assigned.spares }
+    return Account { entries, other_orders: [], spares: race_course.spares }
   }
 
   // Without spares, the card needn't be copied.
@@ -105,7 +108,7 @@ pub fn account_for(race_course: Course, loop_orders: [List<Text>], punches: [Con
   }
 
   entries = entries_for(assigned.visits, controls, best)
-  Account { entries, other_orders, spares: assigned.spares }
+  Account { entries, other_orders, spares: race_course.spares }
 }
 
 // Each butterfly's order, which is the one that's shown for its section, or else the assigned one.
@@ -124,7 +127,7 @@ fn orders_as_shown(
 
 fn is_accepted(race_course: Course, loop_orders: [List<Text>], punches: [Control]) -> Bool {
   tried = race_course.route(loop_orders) catch _ { return false }
-  tried.check(punches) is :accepted(_)
+  tried.check(punches).verdict is :accepted(_)
 }
 
 // The visits that were met, in the route's order.
@@ -170,7 +173,7 @@ proof fn full_reading_is_accepted(assigned: Route, punches: [Control], chosen: R
 
   require reading.is_valid_reading(assigned.visits, controls, chosen)
 
-  claim if reading.missing_in(chosen) == 0 { assigned.check(punches) is :accepted(_) }
+  claim if reading.missing_in(chosen) == 0 { assigned.check(punches).verdict is :accepted(_) }
 
   if reading.missing_in(chosen) == 0 {
     prove route.satisfies(assigned.visits, controls, chosen.map(punch => punch else 0))

@@ -56,7 +56,7 @@ test "an account agrees with the ruling on whether the run is accepted" (seed: u
   for punches in random_runs(edit rng, race) {
     account = account_for(race_course, race.loop_orders, punches)
     expect account.entries.map(entry => entry.visit) == assigned.visits
-    match assigned.check(punches) {
+    match assigned.check(punches).verdict {
       :accepted(matches) => expect account.missing_count() == 0 and account.matches() == matches
 
       // The first missing visit may come before the one that the ruling names, but never after it.

@@ -43,23 +43,25 @@ test "each butterfly has its own order" {
 
 test "the center needs a fresh punch on every return" {
   assigned = Course([around_100([loop_a, loop_b])]).route([["A", "B"]])
-  expect assigned.check([100, 51, 52, 100, 61, 100]) is :accepted(_)
-  expect assigned.check([100, 51, 52, 100, 61])
+  expect assigned.check([100, 51, 52, 100, 61, 100]).verdict is :accepted(_)
+  expect assigned.check([100, 51, 52, 100, 61]).verdict
     is :rejected(_, Visit { role: :center_return("B"), .. })
 
   // Punching twice on arrival doesn't put one by for later.
-  expect assigned.check([100, 100, 100, 51, 52, 61])
+  expect assigned.check([100, 100, 100, 51, 52, 61]).verdict
     is :rejected(_, Visit { role: :center_return("A"), .. })
 
   // The last punch is a return from A, after which B wasn't run.
-  expect assigned.check([100, 51, 52, 61, 100]) is :rejected(_, Visit { role: :on_loop("B"), .. })
+  expect assigned.check([100, 51, 52, 61, 100]).verdict
+    is :rejected(_, Visit { role: :on_loop("B"), .. })
 }
 
 test "loops in another runner's order are rejected" {
   course = Course([around_100([loop_a, loop_b])])
   punches: List<Control> = [100, 61, 100, 51, 52, 100]
-  expect course.route([["B", "A"]]).check(punches) is :accepted(_)
-  expect course.route([["A", "B"]]).check(punches) is :rejected(_, Visit { control: 61, .. })
+  expect course.route([["B", "A"]]).check(punches).verdict is :accepted(_)
+  expect course.route([["A", "B"]]).check(punches).verdict
+    is :rejected(_, Visit { control: 61, .. })
 }
 
 test "a flawed butterfly is refused" {

@@ -40,8 +40,8 @@ fn judge(options: Options) -> Bool {
 
 fn print_ruling(course: Course, run: Run) -> Bool {
   ruling = course.route(run.loop_orders).check(run.punches)
-  print(punchcheck.explain(ruling, run.punches, course.spares))
-  ruling is :accepted(_)
+  print(punchcheck.explain(ruling, run.punches))
+  ruling.verdict is :accepted(_)
 }
 
 fn print_account(course: Course, run: Run) -> Bool {

@@ -118,7 +118,7 @@ test "a race that's written to files gets the ruling that it gets in code" (seed
       punches = at_random_units(edit rng, spare_units, controls)
       write_race(edit rng, race, punches, spare_units)
       ruling = assigned.check(punches)
-      exit_code = if ruling is :accepted(_) { 0 } else { 1 }
+      exit_code = if ruling.verdict is :accepted(_) { 0 } else { 1 }
       expect run_command("course run")
         == CommandResult { exit_code, stdout: punchcheck.explain(ruling, punches) }
 

@@ -31,6 +31,7 @@ pub type Route = route.Route
 pub type Visit = route.Visit
 pub type Role = route.Role
 pub type Ruling = route.Ruling
+pub type Verdict = route.Verdict
 pub type Match = route.Match
 
 pub type Account = account.Account
@@ -49,11 +50,8 @@ pub fn read_course(text: Str) -> Course fails ReadError { notation.read_course(t
 // Reads a runner's loop orders and punches from the text of a run file.
 pub fn read_run(text: Str) -> Run fails ReadError { notation.read_run(text) }
 
-// Words a ruling for an official. `punches` are the ones that it was made on. A ruling doesn't
-// hold its course's spares, so pass `course.spares` unless you know that there are none.
-pub fn explain(ruling: Ruling, punches: [Control], course_spares: Spares = Spares {}) -> Text {
-  report.explain(ruling, punches, course_spares)
-}
+// Words a ruling for an official. `punches` are the ones that it was made on.
+pub fn explain(ruling: Ruling, punches: [Control]) -> Text { report.explain(ruling, punches) }
 
 // Accounts for each of a runner's visits, so that as few as possible are missing. `loop_orders` are
 // the assigned ones, as for `Course.route`.

@@ -18,7 +18,7 @@ fn ruling_on(course_text: Str, run_text: Str) -> Ruling {
 
 // The number of the punch for each visit of an accepted run, counting from 1.
 fn counted_punches(ruling: Ruling) -> List<Int> {
-  expect ruling is :accepted(_)
+  expect ruling.verdict is :accepted(_)
   ruling.matches().map(met => met.punch + 1)
 }
 
@@ -31,7 +31,7 @@ test "a center that's listed only in its butterfly needs one punch on arrival" {
 test "a larger group may list its neighbor's control, which then needs two punches" {
   course_text = "sequence 31\nany-order 31 32"
   expect counted_punches(ruling_on(course_text, "punches 31 32 31")) == [1, 3, 2]
-  expect ruling_on(course_text, "punches 31 32")
+  expect ruling_on(course_text, "punches 31 32").verdict
     is :rejected([_], Visit { control: 31, section: 1, .. })
 }
 
@@ -39,7 +39,7 @@ test "a group that shares a control with both its neighbors needs three punches 
   course_text = "sequence 31\nany-order 31 32\nsequence 31"
   expect counted_punches(ruling_on(course_text, "punches 31 31 32 31")) == [1, 2, 3, 4]
   expect counted_punches(ruling_on(course_text, "punches 31 32 31 31")) == [1, 3, 2, 4]
-  expect ruling_on(course_text, "punches 31 32 31")
+  expect ruling_on(course_text, "punches 31 32 31").verdict
     is :rejected(_, Visit { control: 31, section: 2, .. })
 }
 
@@ -50,7 +50,8 @@ test "a control may come again later in a sequence, or on another loop" {
 }
 
 test "a loop order may come after the punches" {
-  expect ruling_on("butterfly 100\nloop A 51", "punches 100 51 100\nloops A") is :accepted(_)
+  expect ruling_on("butterfly 100\nloop A 51", "punches 100 51 100\nloops A").verdict
+    is :accepted(_)
 }
 
 test "an account gives another loop order as values, and in words" {
@@ -81,7 +82,7 @@ test "a course that's built in code counts a punch at a spare unit, and its repo
     """
   ruling = race_course.route([]).check(punches)
   expect counted_punches(ruling) == [1, 2, 4]
-  expect explain(ruling, punches, race_course.spares) == expected
+  expect explain(ruling, punches) == expected
   expect explain_account(account_for(race_course, [], punches), punches) == expected
 }
 
@@ -90,7 +91,8 @@ test "a spare with its control's own code changes nothing" {
   punches: List<Control> = [31, 32]
   ruling = race_course.route([]).check(punches)
   expect counted_punches(ruling) == [1, 2]
-  expect explain(ruling, punches, race_course.spares) == explain(ruling, punches)
+  without = Course([:sequence([31, 32])]).route([]).check(punches)
+  expect explain(ruling, punches) == explain(without, punches)
 }
 
 test "a spare for a control that isn't on the course is refused" {

@@ -66,7 +66,7 @@ fn expect_orders_like_model(race: Race, cards: [List<Control>]) {
     List.filled_by(race.sections.size, i => i).filter(i => race.sections[i] is :butterfly(_))
   for punches in cards {
     var expected = List<OtherOrder>()
-    if routes.find_where(tried => tried.check(punches) is :accepted(_)) is some(first) {
+    if routes.find_where(tried => tried.check(punches).verdict is :accepted(_)) is some(first) {
       for index, fits in choices[first] {
         assigned = race.loop_orders[index]
         if fits != assigned {

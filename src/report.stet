@@ -2,12 +2,12 @@
 
 import printf
 import ./account { Account, Entry, Reason }
-import ./route { Control, Match, Ruling, Visit }
+import ./route { Control, Match, Ruling, Verdict, Visit }
 import ./spares { Spares }
 
-// `punches` are the ones that the ruling was made on, and `course_spares` are its course's.
-pub fn explain(ruling: Ruling, punches: [Control], course_spares: Spares = Spares {}) -> Text {
-  with_spares(punches, course_spares, controls => ruling_report(ruling, controls))
+// `punches` are the ones that the ruling was made on.
+pub fn explain(ruling: Ruling, punches: [Control]) -> Text {
+  with_spares(punches, ruling.spares, controls => ruling_report(ruling.verdict, controls))
 }
 
 // `punches` are the ones that the account was made on.
@@ -23,14 +23,14 @@ fn with_spares(punches: [Control], course_spares: Spares, word: fn([Control]) ->
   join_paragraphs([word(controls), spare_punches(punches, controls)])
 }
 
-fn ruling_report(ruling: Ruling, punches: [Control]) -> Text {
-  matches = ruling.matches()
-  verdict = match ruling {
+fn ruling_report(verdict: Verdict, punches: [Control]) -> Text {
+  matches = verdict.matches()
+  opening = match verdict {
     :accepted(_) => "ACCEPTED\n"
     :rejected(_, missing) => rejection(missing, matches, punches)
   }
 
-  join_paragraphs([verdict, match_table(matches), uncounted_punches(matches, punches)])
+  join_paragraphs([opening, match_table(matches), uncounted_punches(matches, punches)])
 }
 
 fn account_report(run_account: Account, punches: [Control]) -> Text {

@@ -23,18 +23,22 @@ pub data Match { visit: Visit, punch: Size }
 
 // The matches are in the route's order. Those of a rejected run are for the visits before
 // `missing`.
-pub type Ruling = accepted(matches: List<Match>) | rejected(matches: List<Match>, missing: Visit)
+pub type Verdict = accepted(matches: List<Match>) | rejected(matches: List<Match>, missing: Visit)
+
+// A verdict, and the course's spares, without which it can't be worded truly. Only `Route.check`
+// makes one.
+pub type Ruling { pub readonly verdict: Verdict, pub readonly spares: Frozen<Spares> }
 
 // All the visits that one runner has to make, in the order that the course lists them, and the
-// course's spares.
-pub type Route { pub readonly visits: List<Visit>, pub readonly spares: Spares }
+// course's spares, which its rulings share.
+pub type Route { pub readonly visits: List<Visit>, pub readonly spares: Frozen<Spares> }
   claim groups_are_unbroken(@visits)
 
 // A route comes from a course.
 internal fn Route.new(take visits: List<Visit>, take course_spares: Spares) -> Route {
   proved require groups_are_unbroken(visits)
 
-  Route { visits, spares: course_spares }
+  Route { visits, spares: Frozen.of(course_spares) }
 }
 
 // Two visits may be made in either order only if they belong to one free-order group.
@@ -116,10 +120,13 @@ pub fn Route.check(self, punches: [Control]) -> Ruling {
   }
 
   // The run is accepted if every visit is met, and otherwise the next one is named.
-  claim match result {
+  claim match result.verdict {
     :accepted(_) => met.size == @visits.size
     :rejected(_, missing) => met.size < @visits.size and missing == @visits[met.size]
   }
+
+  // It has the spares that it was made with.
+  claim identical(result.spares, @spares)
 
   claim never panics
   claim terminates
@@ -134,15 +141,19 @@ pub fn Route.check(self, punches: [Control]) -> Ruling {
     earliest_gets_furthest(@visits, controls, chosen, other, 0)
   }
 
-  if @visits.get(chosen.size) is some(missing) {
+  verdict: Verdict = if @visits.get(chosen.size) is some(missing) {
     :rejected(matches, missing)
   } else {
     :accepted(matches)
   }
+
+  Ruling { verdict, spares: @spares }
 }
 
 // The visits that were met, whether or not the run was accepted.
-pub fn Ruling.matches(self) -> [Match] {
+pub fn Ruling.matches(self) -> [Match] { @verdict.matches() }
+
+pub fn Verdict.matches(self) -> [Match] {
   match self {
     :accepted(matches) => matches
     :rejected(matches, _) => matches

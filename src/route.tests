@@ -8,8 +8,8 @@ fn free(section: Size, controls: [Control]) -> List<Visit> {
 
 // Returns the punch for each visit that was met, and then the control that is missing, if any.
 fn outcome(visits: [Visit], punches: [Control]) -> Text {
-  route = Route { visits, spares: Spares {} }
-  match route.check(punches) {
+  route = Route(visits, Spares {})
+  match route.check(punches).verdict {
     :accepted(matches) => "{matches.map(met => met.punch)}"
     :rejected(matches, missing) => "{matches.map(met => met.punch)} missing {missing.control}"
   }

@@ -18,7 +18,7 @@ pub proof fn accepts_exactly_the_valid_runs(
 
   require course.are_valid_orders(sections, loop_orders)
 
-  claim (race_course.route(loop_orders).check(punches) is :accepted(_))
+  claim (race_course.route(loop_orders).check(punches).verdict is :accepted(_))
     == completes_sections(sections, loop_orders, sections.size, controls)
 
   // Both sides hold exactly when each of the route's visits can be given a punch.
@@ -37,14 +37,14 @@ pub proof fn rejects_at_the_first_incomplete_section(
 
   require course.are_valid_orders(sections, loop_orders)
 
-  claim if race_course.route(loop_orders).check(punches) is :rejected(_, missing) {
+  claim if race_course.route(loop_orders).check(punches).verdict is :rejected(_, missing) {
     missing.section < sections.size
       and completes_sections(sections, loop_orders, missing.section, controls)
       and not completes_sections(sections, loop_orders, missing.section + 1, controls)
   }
 
   assigned = race_course.route(loop_orders)
-  if assigned.check(punches) is :rejected(_, missing) {
+  if assigned.check(punches).verdict is :rejected(_, missing) {
     sections_met_by_ruling(sections, loop_orders, assigned, missing.section, punches)
 
     // The ruling stops inside the missing visit's section, so that one isn't complete.
@@ -60,9 +60,11 @@ pub proof fn stray_punch_does_no_harm(
   stray: Size,
 ) {
   require stray < with_stray.size, with_stray.without(stray) == punches
-  claim if assigned.check(punches) is :accepted(_) { assigned.check(with_stray) is :accepted(_) }
+  claim if assigned.check(punches).verdict is :accepted(_) {
+    assigned.check(with_stray).verdict is :accepted(_)
+  }
 
-  if assigned.check(punches) is :accepted(matches) {
+  if assigned.check(punches).verdict is :accepted(matches) {
     chosen = matches.map(met => met.punch)
     moved = chosen.map(at => if at >= stray { Size.of(at + 1) else 0 } else { at })
     is_met_by(assigned.visits, punched_controls(assigned.spares, with_stray), Reading {
@@ -83,7 +85,7 @@ pub proof fn nothing_can_be_left_out(
   spec controls = punched_controls(race_course.spares, punches)
 
   claim if race_course.route(loop_orders) returns assigned {
-    if assigned.check(punches) is :accepted(_) {
+    if assigned.check(punches).verdict is :accepted(_) {
       every section in race_course.sections { has_punches_for(section, controls) }
     }
   }
@@ -112,7 +114,8 @@ pub proof fn any_unit_will_do(
 
   claim if Course(sections, spare_units) returns race_course
       and race_course.route(loop_orders) returns assigned {
-    (assigned.check(punches) is :accepted(_)) == (assigned.check(own) is :accepted(_))
+    (assigned.check(punches).verdict is :accepted(_))
+      == (assigned.check(own).verdict is :accepted(_))
   }
 
   if Course(sections, spare_units) returns race_course
@@ -135,12 +138,12 @@ pub proof fn spares_reject_nobody(
   require without.spares.is_empty()
 
   claim if race_course.route(loop_orders) returns assigned
-      and without.check(punches) is :accepted(_) {
-    assigned.check(punches) is :accepted(_)
+      and without.check(punches).verdict is :accepted(_) {
+    assigned.check(punches).verdict is :accepted(_)
   }
 
   if race_course.route(loop_orders) returns assigned
-      and without.check(punches) is :accepted(matches) {
+      and without.check(punches).verdict is :accepted(matches) {
     visits_are_on_course(sections, loop_orders, sections.size)
     chosen = matches.map(met => met.punch)
     is_met_by(assigned.visits, punched_controls(assigned.spares, punches), Reading { chosen })
@@ -162,7 +165,7 @@ pub proof fn spares_excuse_no_control(
 
   claim if Course(sections, spare_units) returns race_course
       and race_course.route(loop_orders) returns assigned {
-    assigned.check(punches) is :rejected(_, _)
+    assigned.check(punches).verdict is :rejected(_, _)
   }
 
   if Course(sections, spare_units) returns race_course {

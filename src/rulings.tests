@@ -63,7 +63,7 @@ fn expect_ruling_like_model(race: Race, punches: [Control]) {
   ruling = Course(race.sections).route(race.loop_orders).check(punches)
   expect ruling.matches().map(found => found.visit.control) == listed[..met]
   expect ruling.matches().map(found => punches[found.punch]) == listed[..met]
-  match ruling {
+  match ruling.verdict {
     :accepted(_) => expect met == listed.size
     :rejected(_, missing) => expect listed.get(met) == missing.control
   }
@@ -78,7 +78,7 @@ test "a valid run is accepted, whatever else was punched" (seed: u64) {
   var rng = random.new(seed)
   race = random_race(edit rng)
   punches = random_valid_run(edit rng, race)
-  expect Course(race.sections).route(race.loop_orders).check(punches) is :accepted(_)
+  expect Course(race.sections).route(race.loop_orders).check(punches).verdict is :accepted(_)
   expect_ruling_like_model(race, punches)
 }
 
@@ -101,14 +101,14 @@ test "random punches are judged as the model judges them" (seed: u64) {
   expect_ruling_like_model(race, random_controls(edit rng, codes, rng.below(30)))
 }
 
-test "a card gets the same ruling at any of its controls' units" (seed: u64) {
+test "a card gets the same verdict at any of its controls' units" (seed: u64) {
   var rng = random.new(seed)
   race = random_race(edit rng)
   spare_units = random_spares(edit rng, race)
   with_spares = Course(race.sections, spare_units).route(race.loop_orders)
   without = Course(race.sections).route(race.loop_orders)
   for controls in random_runs(edit rng, race) {
-    expect with_spares.check(at_random_units(edit rng, spare_units, controls))
-      == without.check(controls)
+    expect with_spares.check(at_random_units(edit rng, spare_units, controls)).verdict
+      == without.check(controls).verdict
   }
 }

@@ -171,7 +171,8 @@ fn true_order_lines(verdict: Str, race: Race, punches: [Control]) -> List<Text> 
     }
   }
 
-  expect lines.is_empty() or Course(race.sections).route(orders).check(punches) is :accepted(_)
+  expect lines.is_empty()
+    or Course(race.sections).route(orders).check(punches).verdict is :accepted(_)
   lines
 }
 
@@ -211,7 +212,7 @@ test "all that an account says is true of the course and the card" (seed: u64) {
     text =
       report.explain_account(account.account_for(race_course, race.loop_orders, punches), punches)
     ruling = race_course.route(race.loop_orders).check(punches)
-    if ruling is :accepted(_) {
+    if ruling.verdict is :accepted(_) {
       expect text == report.explain(ruling, punches)
     } else {
       expect_true_account(text, race, punches)
@@ -240,7 +241,7 @@ test "a report reads as if no spare was punched, and then lists each that was" (
     ending = spares_ending(spare_units, punches)
 
     ruling = with_spares.route(race.loop_orders).check(punches)
-    expect report.explain(ruling, punches, with_spares.spares)
+    expect report.explain(ruling, punches)
       == report.explain(without.route(race.loop_orders).check(controls), controls) + ending
 
     full = account.account_for(with_spares, race.loop_orders, punches)

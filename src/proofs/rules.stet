@@ -20,7 +20,7 @@ proof fn is_met_by(visits: [Visit], punches: [Control], reading: Reading) {
 }
 
 proof fn accepted_if_it_can_be_met(assigned: Route, punches: [Control]) {
-  claim (assigned.check(punches) is :accepted(_))
+  claim (assigned.check(punches).verdict is :accepted(_))
     == can_be_met(assigned.visits, punched_controls(assigned.spares, punches))
 }
 
@@ -317,7 +317,7 @@ proof fn sections_met_by_ruling(
   require count <= sections.size,
     assigned.visits == course.required_visits(sections, loop_orders, sections.size)
 
-  claim if assigned.check(punches) is :rejected(_, missing) {
+  claim if assigned.check(punches).verdict is :rejected(_, missing) {
     completes_sections(sections, loop_orders, count, controls) == (count <= missing.section)
   }
 
@@ -325,7 +325,7 @@ proof fn sections_met_by_ruling(
   course_can_be_met(sections, loop_orders, count, controls)
   visits_are_in_their_sections(sections, loop_orders, count)
   earlier_sections_come_first(sections, loop_orders, count, sections.size)
-  if assigned.check(punches) is :rejected(matches, missing) {
+  if assigned.check(punches).verdict is :rejected(matches, missing) {
     prove (opening.size <= matches.size) == (count <= missing.section)
     if opening.size <= matches.size {
       is_met_by(opening, controls, Reading {
