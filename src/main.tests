@@ -422,3 +422,42 @@ test "a loop may be named by a number up to 30, or by a word that begins with on
     expect run_command("course run").exit_code == 0
   })
 }
+
+const big_butterfly =
+  "butterfly 100\nloop A 51\nloop B 52\nloop C 53\nloop D 54\nloop E 55\nloop F 56\nloop G 57"
+
+const big_card = "punches 100 51 100 52 100 53 100 54 100 55 100 56 100 57 100"
+
+test "an account says that it didn't try other orders of seven loops" with scenarios {
+  with_tool(() => {
+    write_file("course", big_butterfly)
+    write_file("run", "loops B A C D E F G\n{big_card}")
+    shown = run_command("--account course run")
+    expect shown.exit_code == 1
+    expect shown.stdout.lines()[..5] == [
+      "REJECTED: 2 of 15 visits missing",
+      "Section 1: other orders of its 7 loops weren't tried.",
+      "Visit 4, control 51 (section 1, loop A): out of order, at punch 2.",
+      "Visit 5, control 100 (section 1, center, after loop A): out of order, at punch 3.",
+      "",
+    ]
+    expect not run_command("course run").stdout.contains("Section")
+
+    write_file("run", "loops A B C D E F G\n{big_card}")
+    accepted = run_command("--account course run")
+    expect accepted.exit_code == 0 and not accepted.stdout.contains("Section")
+  })
+}
+
+test "an account names untried orders only if it shows no others" with scenarios {
+  (ending, missing, line): (Text, Int, Text) = each(
+    ("200 62 200 61 200", 2, "Section 2: the card fits loops Y X, but X Y was assigned."),
+    ("200 61 200 200", 1, "Section 1: other orders of its 7 loops weren't tried."),
+  )
+  with_tool(() => {
+    write_file("course", "{big_butterfly}\nbutterfly 200\nloop X 61\nloop Y 62")
+    write_file("run", "loops A B C D E F G\nloops X Y\n{big_card} {ending}")
+    expect run_command("--account course run").stdout
+      .starts_with("REJECTED: {missing} of 20 visits missing\n{line}\nVisit ")
+  })
+}
