@@ -176,6 +176,20 @@ fn true_order_lines(verdict: Str, race: Race, punches: [Control]) -> List<Text> 
   lines
 }
 
+// A line for each butterfly that has more than six loops.
+fn untried_lines(race: Race) -> List<Text> {
+  var lines = List<Text>()
+  for index, section in race.sections {
+    if section is :butterfly(butterfly) and butterfly.loops.size > 6 {
+      lines.push(
+        "Section {index + 1}: other orders of its {butterfly.loops.size} loops weren't tried."
+      )
+    }
+  }
+
+  lines
+}
+
 fn expect_true_account(text: Str, race: Race, punches: [Control]) {
   requirements = requirements_of(race)
   paragraphs = text.split_text("\n\n").list()
@@ -184,7 +198,8 @@ fn expect_true_account(text: Str, race: Race, punches: [Control]) {
 
   counted = rows.filter_map(row => row[2].to_int())
   var expected: List<Text> = ["REJECTED: {rows.size - counted.size} of {rows.size} visits missing"]
-  expected += true_order_lines(paragraphs[0], race, punches)
+  order_lines = true_order_lines(paragraphs[0], race, punches)
+  expected += if order_lines.is_empty() { untried_lines(race) } else { order_lines }
   for index, Requirement { control, description, .. } in requirements {
     shown = rows[index][2]
     expect rows[index].join(" ") == "{index + 1} {control} {shown} {description}"
@@ -215,6 +230,28 @@ test "all that an account says is true of the course and the card" (seed: u64) {
     if ruling.verdict is :accepted(_) {
       expect text == report.explain(ruling, punches)
     } else {
+      expect_true_account(text, race, punches)
+    }
+  }
+}
+
+test "an account is never silent about loop order, if that was the only mistake" (seed: u64) {
+  var rng = random.new(seed)
+  race = random_race(edit rng, List.filled_by(30, i => Control(31 + i)), 8)
+  race_course = Course(race.sections)
+  for _ in 0..5 {
+    var as_run = copy race
+    for edit order in as_run.loop_orders {
+      if rng.below(2) == 0 { rng.shuffle(edit order) }
+    }
+
+    punches = random_valid_run(edit rng, as_run)
+    text =
+      report.explain_account(account.account_for(race_course, race.loop_orders, punches), punches)
+    if text.starts_with("ACCEPTED") {
+      expect not text.contains("Section ")
+    } else {
+      expect text.lines()[1].starts_with("Section ")
       expect_true_account(text, race, punches)
     }
   }
