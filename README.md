@@ -146,7 +146,12 @@ missing visit gets the first of these reasons that applies:
 
 If the whole card would have been accepted under other loop orders, there's a line for each
 butterfly whose order would differ. The run stays rejected, and its missing visits are those of the
-assigned order. A butterfly with more than six loops is tried only in its assigned order.
+assigned order. A butterfly with more than six loops is tried only in its assigned order. So if a
+rejected account shows no other orders, it has a line in their place for each such butterfly:
+```
+Section 1: other orders of its 7 loops weren't tried.
+```
+If a rejected account has neither kind of line, no loop orders would have got the card accepted.
 
 The time and the memory for a rejected run's account both grow with the number of visits times the
 number of punches. The search takes 8 bytes for each such pair, where a whole group counts as one
@@ -186,8 +191,9 @@ src/punchcheck.stet lists the whole interface.
 
 `account_for(course, loop_orders, punches)` returns an `Account`, and fails as `route` does. Its
 `entries` have each visit with its punch, or the reason that it's missing, and `other_orders` has
-any other loop orders that fit. `missing_count()` is 0 exactly when the run is accepted, and
-`explain_account` words the report.
+any other loop orders that fit. If a rejected run has none, `untried` lists the butterflies with too
+many loops to try. `missing_count()` is 0 exactly when the run is accepted, and `explain_account`
+words the report.
 
 Spares are the second argument of `Course`, which fails with `:flawed_spare` if one is refused.
 Rulings and accounts follow them, so pass the punches just as the card has them.
@@ -258,6 +264,8 @@ Proved, for every course and every run:
   reading of the card has fewer missing visits.
 - An account has no missing visit exactly when the run is accepted. It then has the ruling's own
   punches, and no other loop orders.
+- If a rejected run's `Account` has no other loop orders, it lists every butterfly of more than six
+  loops as untried. That it lists no others, and their order, are only tested.
 - A `Ruling` and an `Account` hold their course's spares. That the report uses them is only tested.
 - `Course(...)`, `route` and `check` always end, and never panic, given enough memory. In
   `account_for`, that's proved only of the search for the fewest missing visits, so the rules
@@ -275,7 +283,8 @@ Only tested:
 - The reason for each missing visit.
 - That the library's words are the command's, on drawn races with and without spares.
 - That other loop orders are found whenever some fit, and which are chosen. They're compared with a
-  model that tries every choice of orders.
+  model that tries every choice of orders. On drawn races with up to eight loops in a butterfly, a
+  card that's valid under other orders has to get a line about loop order.
 - Which flaw or mistake a refusal names, its control and loop, and its wording.
 - The command, its exit codes, its handling of very large files, and that an account of 2,000 visits
   and punches takes under two seconds.

@@ -3,17 +3,19 @@
 
 import ./course { Course, OrderError, Section }
 import ./reading { Reading }
-import ./reorder { OtherOrder }
+import ./reorder { OtherOrder, UntriedButterfly }
 import ./route { Control, Match, Route, Visit }
 import ./rules
 import ./spares { Spares }
 
 // `entries` has one for each of the runner's visits, in the assigned route's order. If a rejected
 // card would have been accepted under other loop orders, `other_orders` has those that differ.
-// `spares` are the course's. Only `account_for` makes one, so they can't be left out.
+// If it's rejected and none were found, `untried` has the butterflies that were tried only as
+// assigned. `spares` are the course's. Only `account_for` makes one, so they can't be left out.
 pub type Account {
   pub readonly entries: List<Entry>,
   pub readonly other_orders: List<OtherOrder>,
+  pub readonly untried: List<UntriedButterfly>,
   pub readonly spares: Spares,
 }
 
@@ -76,6 +78,17 @@ pub fn account_for(race_course: Course, loop_orders: [List<Text>], punches: [Con
       is :accepted(_)
   }
 
+  // If a rejected run's account shows none, it names each butterfly that has more than six loops.
+  claim if succeeds and result.missing_count() > 0 and result.other_orders.is_empty() {
+    every index, section in race_course.sections {
+      if section is :butterfly(butterfly) and butterfly.loops.size > 6 {
+        any named in result.untried {
+          named.section == index and named.loop_count == butterfly.loops.size
+        }
+      }
+    }
+  }
+
   // It has the course's spares.
   claim if succeeds { identical(result.spares, race_course.spares) }
 
@@ -84,7 +97,7 @@ pub fn account_for(race_course: Course, loop_orders: [List<Text>], punches: [Con
   // An accepted run needs no search, however long it is.
   if assigned.check(punches).verdict is :accepted(matches) {
     entries = matches.map(met => Entry { visit: met.visit, outcome: :met(met.punch) })
-    return Account { entries, other_orders: [], spares: race_course.spares }
+    return Account { entries, other_orders: [], untried: [], spares: race_course.spares }
   }
 
   // Without spares, the card needn't be copied.
@@ -107,8 +120,9 @@ pub fn account_for(race_course: Course, loop_orders: [List<Text>], punches: [Con
     }
   }
 
+  untried = if other_orders.is_empty() { reorder.untried_butterflies(race_course) } else { [] }
   entries = entries_for(assigned.visits, controls, best)
-  Account { entries, other_orders, spares: race_course.spares }
+  Account { entries, other_orders, untried, spares: race_course.spares }
 }
 
 // Each butterfly's order, which is the one that's shown for its section, or else the assigned one.

@@ -39,6 +39,7 @@ pub type Entry = account.Entry
 pub type Outcome = account.Outcome
 pub type Reason = account.Reason
 pub type OtherOrder = reorder.OtherOrder
+pub type UntriedButterfly = reorder.UntriedButterfly
 
 pub type Run = notation.Run
 pub type ReadError = notation.ReadError

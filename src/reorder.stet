@@ -10,6 +10,9 @@ import ./route { Control }
 // index into the course's sections.
 pub data OtherOrder { section: Size, fits: List<Text>, assigned: List<Text> }
 
+// This butterfly has too many loops for any order but the assigned one to be tried.
+pub data UntriedButterfly { section: Size, loop_count: Size }
+
 // A butterfly with more loops than this is tried only in its assigned order.
 const most_loops = 6
 
@@ -61,6 +64,18 @@ pub fn other_orders(
 }
 
 const no_room = "a part that begins by its latest start can be done by its deadline"
+
+// Lists the butterflies whose other orders `other_orders` doesn't try, in the course's order.
+pub fn untried_butterflies(race_course: Course) -> List<UntriedButterfly> {
+  var untried = List<UntriedButterfly>()
+  for index, section in race_course.sections {
+    if section is :butterfly(butterfly) and butterfly.loops.size > most_loops {
+      untried.push(UntriedButterfly { section: index, loop_count: butterfly.loops.size })
+    }
+  }
+
+  untried
+}
 
 fn parts_of(race_course: Course, loop_orders: [List<Text>]) -> List<Part> {
   claim if course.are_valid_orders(race_course.sections, loop_orders) { succeeds }

@@ -76,13 +76,19 @@ fn rejection(missing: Visit, matches: [Match], punches: [Control]) -> Text {
   text
 }
 
-// Counts the missing visits, names any other loop orders that fit, and gives each visit's reason.
+// Counts the missing visits, names any other loop orders that fit or weren't tried, and gives each
+// visit's reason.
 fn full_rejection(run_account: Account) -> Text {
   var text =
     "REJECTED: {run_account.missing_count()} of {run_account.entries.size} visits missing\n"
   for other in run_account.other_orders {
     text.add("Section {other.section + 1}: the card fits loops {order_text(other.fits)}, ")
     text.add("but {order_text(other.assigned)} was assigned.\n")
+  }
+
+  for untried in run_account.untried {
+    text.add("Section {untried.section + 1}: ")
+    text.add("other orders of its {untried.loop_count} loops weren't tried.\n")
   }
 
   for index, Entry { visit, outcome } in run_account.entries {

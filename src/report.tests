@@ -211,7 +211,23 @@ test "six loops are tried in other orders, and seven aren't" {
     == "Section 1: the card fits loops B A C D E F, but A B C D E F was assigned."
 
   seven = account_on("{six}\nloop G 57", "loops A B C D E F G\n{card} 57 100")
-  expect seven.starts_with("REJECTED: 2 of 15 visits missing\nVisit ")
+  expect verdict_of(seven)[..2]
+    == ["REJECTED: 2 of 15 visits missing", "Section 1: other orders of its 7 loops weren't tried."]
+}
+
+test "each butterfly of more than six loops is named as untried, in the course's order" {
+  var course = "sequence 31", run = "punches"
+  for center, size in [8, 6, 7] {
+    names = List.filled_by(size, i => "L{i}")
+    course += "\nbutterfly {center}" + names.map(name => "\nloop {name} 51").join("")
+    run += "\nloops {names.join(" ")}"
+  }
+
+  expect verdict_of(account_on(course, run))[1..4] == [
+    "Section 2: other orders of its 8 loops weren't tried.",
+    "Section 4: other orders of its 7 loops weren't tried.",
+    "Visit 1, control 31 (section 1, fixed order): never punched.",
+  ]
 }
 
 test "a loop's name in an account can't send commands to the terminal" {
