@@ -461,3 +461,24 @@ test "an account names untried orders only if it shows no others" with scenarios
       .starts_with("REJECTED: {missing} of 20 visits missing\n{line}\nVisit ")
   })
 }
+
+test "a refusal shows a character outside ASCII by its number" with scenarios {
+  not_a_control = "run: line 1: expected a control code, such as 31, but found"
+  not_a_keyword =
+    "course: line 2: expected sequence, any-order, butterfly, loop or spare, but found"
+  expect_refusal("sequence 31 32", "punches 31\u{a0}32", "{not_a_control} 31<U+00A0>32")
+  expect_refusal("sequence 31 32", "punches 31 3x", "{not_a_control} 3x")
+  expect_refusal(
+    "sequence 31 32\n\u{feff}sequence 33",
+    "punches",
+    "{not_a_keyword} <U+FEFF>sequence",
+  )
+}
+
+test "a loop's name is shown as it was written" with scenarios {
+  with_tool(() => {
+    write_file("course", "butterfly 100\nloop Å 51")
+    write_file("run", "loops Å\npunches 100 51 100")
+    expect run_command("course run").stdout.ends_with("section 1, center, after loop Å\n")
+  })
+}
