@@ -346,3 +346,38 @@ test "a number names a loop only up to 30, however it's written" {
   too_large = zeros + each("9223372036854775808", "18446744073709551617", "9".repeat(100))
   expect course_error("butterfly 100\nloop {too_large} 7") == needs_a_name(2, too_large)
 }
+
+// How a refusal has to show a character. It's worked out digit by digit.
+fn spelled(char: Char) -> Text {
+  var code = Int(char), digits = ""
+  if code < 128 { return "{char}" }
+  while code > 0 or digits.size < 4 {
+    digits = "{Char("0123456789ABCDEF"[code % 16])}{digits}"
+    code /= 16
+  }
+
+  "<U+{digits}>"
+}
+
+test "a refusal shows each character of the word that it found, wherever that stood" (seed: u64) {
+  var rng = random.new(seed)
+  limits = [0x7f, 0x80, 0x100, 0x1000, 0x1_0000, 0x10_0000, 0x10_ffff]
+  var word = "x", shown = "x"
+  for limit in limits {
+    for code in [limit, rng.below(limit)] {
+      char = Char.of(u32(code)) else continue
+      if char is ' ' | '\t' | '#' or is_line_break(char) { continue }
+      word.push_char(char)
+      shown.add(spelled(char))
+    }
+  }
+
+  for opening in ["", "sequence", "any-order 31", "butterfly", "loop A", "spare 131 for"] {
+    expect course_error("butterfly 100\n{opening} {word}").ends_with(", but found {shown}")
+  }
+
+  expect course_error("spare {word} for 31").ends_with(", but found {shown}")
+  for opening in ["", "punches 31"] {
+    expect run_error("{opening} {word}").ends_with(", but found {shown}")
+  }
+}
