@@ -74,6 +74,10 @@ A course file is refused if a loop's name is a whole number above 30, as in `loo
 start at 31, so that's likelier to be the first control of a loop without a name. `loop 7 8` is
 still a loop named 7, whose only control is 8. A course that's built from values may use any name.
 
+Where a refusal quotes what it found in place of a keyword or a control, it shows each character
+outside ASCII by its number. So a no-break space gives `but found 31<U+00A0>32`. A loop's name is
+shown as it was written.
+
 Two mistakes can go unnoticed. A file has no closing line, so one that was cut short may be judged
 as if it were whole. And a card whose codes are pasted twice on one line reads as one card with
 repeated punches, so `punches 32 31 32 31` passes `sequence 31 32`.

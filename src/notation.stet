@@ -39,9 +39,9 @@ Problem is Shown {
   fn text(self) -> Text {
     match self {
       :not_a_course_keyword(word) =>
-        "expected sequence, any-order, butterfly, loop or spare, but found {word}"
-      :not_a_run_keyword(word) => "expected loops or punches, but found {word}"
-      :not_a_control(word) => "expected a control code, such as 31, but found {word}"
+        "expected sequence, any-order, butterfly, loop or spare, but found {in_ascii(word)}"
+      :not_a_run_keyword(word) => "expected loops or punches, but found {in_ascii(word)}"
+      :not_a_control(word) => "expected a control code, such as 31, but found {in_ascii(word)}"
       :control_in_comment => "drop the # from a control, or put a space after it for a comment"
       :not_one_center => "a butterfly needs exactly one center control"
       :unnamed_loop => "a loop needs a name, and then its controls"
@@ -53,6 +53,17 @@ Problem is Shown {
       :second_punches => "a run has only one punches line, and this is a second"
     }
   }
+}
+
+// Keywords and codes are ASCII, and another character may be invisible, or look like one of theirs.
+fn in_ascii(word: Str) -> Text {
+  var shown = ""
+  for char in word.chars {
+    code = Int(char)
+    if code < 0x80 { shown.push_char(char) } else { shown.add("<U+{code.hex(4).upper_ascii()}>") }
+  }
+
+  shown
 }
 
 pub fn read_course(text: Str) -> Course {
