@@ -1,12 +1,7 @@
 # Notes
 
 ## Open questions about the spec
-- **May one code stand for two controls?** The crew could move a unit from one control to another,
-  which gives `spare 33 for 32` on a course that has control 33, or `spare 132 for 32` along with
-  `spare 132 for 33`. A card doesn't say where the unit stood when it was punched. Reading the code
-  as one of the controls would reject runners who visited the other (rule 1), and reading it as
-  either would let a double punch pass for a visit to both (rules 2 and 5). So we refuse the course
-  at that spare's line. Allowing it would take the times of the punches, and of the move.
+None.
 
 ## Rules that must always hold
 1. If I made every required visit in a valid order, I'm accepted, whatever stray or repeated
@@ -25,7 +20,7 @@
     other butterflies as assigned.
 12. It makes no difference to whether I'm accepted which of a control's units I punched.
 13. A course without spares gets the same rulings and accounts as it did before there were spares,
-    and as fast.
+    and as fast, except where rules 14 to 16 call for a refusal or another line.
 14. A value that's written as `#33` on a line with a keyword, or a code above 30 that comes first on
     a loop's line, is never dropped silently.
 15. For one course and card, the library's words are the command's.
@@ -63,8 +58,8 @@
 - A punch with a spare's code is a punch at that spare's control, in every rule here. So a punch at
   a control's own unit and one at its spare, in a row, are a double punch.
 - A spare is refused if its control isn't on the course, if its code is another control of the
-  course, or if an earlier spare gives its code to another control. The refusal points to the first
-  such spare, and only if the sections have no flaw.
+  course, or if an earlier spare gives its code to another control, since one code may not stand for
+  two controls. The refusal points to the first such spare, and only if the sections have no flaw.
 - A spare with its control's own code, as in `spare 32 for 32`, changes nothing. Punches with that
   code aren't listed as made at a spare unit.
 - A butterfly with n loops needs n + 1 punches at its center.

@@ -78,9 +78,12 @@ Where a refusal quotes what it found in place of a keyword or a control, it show
 outside ASCII by its number. So a no-break space gives `but found 31<U+00A0>32`. A loop's name is
 shown as it was written.
 
-Two mistakes can go unnoticed. A file has no closing line, so one that was cut short may be judged
-as if it were whole. And a card whose codes are pasted twice on one line reads as one card with
-repeated punches, so `punches 32 31 32 31` passes `sequence 31 32`.
+These mistakes can go unnoticed:
+- A file has no closing line, so one that was cut short may be judged as if it were whole.
+- A card whose codes are pasted twice on one line reads as one card with repeated punches, so
+  `punches 32 31 32 31` passes `sequence 31 32`.
+- A card that wasn't cleared can pass on an earlier run's punches. `punches 31 32 33 31 33` passes
+  `sequence 31 32 33`, even if the first three are from an earlier run, and this one skipped 32.
 
 ### Spare units
 
@@ -115,6 +118,9 @@ line may stand anywhere in the file. It isn't a section, and it doesn't end a bu
 The course is refused, with the line's number, if the line has any other form or the control after
 `for` isn't on the course. It's also refused if the spare's code is that of another control on the
 course, or of a spare for another control, since a card couldn't show which of the two was visited.
+
+A spare's code counts even if it was punched before the unit was moved, since a card has no times.
+If unit 132 stood somewhere else earlier, a runner who punched it there may pass without reaching 32.
 
 ### A full account
 
