@@ -24,7 +24,7 @@ None.
 14. A value that's written as `#33` on a line with a keyword, or a code above 30 that comes first on
     a loop's line, is never dropped silently.
 15. For one course and card, the library's words are the command's.
-16. If a rejected account says nothing about loop orders, then none would have got the card accepted.
+16. If a rejected account says nothing about loop orders, none would have got the card accepted.
 
 ## Other rules
 - A plain ruling names the first visit that can't be met together with those before it, however the

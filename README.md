@@ -120,7 +120,7 @@ The course is refused, with the line's number, if the line has any other form or
 course, or of a spare for another control, since a card couldn't show which of the two was visited.
 
 A spare's code counts even if it was punched before the unit was moved, since a card has no times.
-If unit 132 stood somewhere else earlier, a runner who punched it there may pass without reaching 32.
+If unit 132 stood elsewhere earlier, a runner who punched it there may pass without reaching 32.
 
 ### A full account
 
@@ -194,9 +194,10 @@ fn main() {
 }
 ```
 `Course(...)` fails with a `CourseError` if the course has a flaw, and `route` with an `OrderError`
-unless each order names each of its butterfly's loops once. `check` can't fail. The library counts
-punches and sections from 0, so `met.punch` is an index into your own list, and its messages count
-from 1. `read_course`, `read_run` and `explain` read the command's files and word its report.
+unless each order names each of its butterfly's loops once. `check` can't fail, and returns a
+`Ruling`, whose `verdict` is accepted or rejected. The library counts punches and sections from 0,
+so `met.punch` is an index into your own list, and its messages count from 1. `read_course`,
+`read_run` and `explain` read the command's files and word its report.
 src/punchcheck.stet lists the whole interface.
 
 `account_for(course, loop_orders, punches)` returns an `Account`, and fails as `route` does. Its
@@ -230,7 +231,7 @@ group of 1,000 controls takes about a millisecond, and one of 100,000 about two 
 | Before | Now |
 |-|-|
 | `explain(ruling, punches, course.spares)` | `explain(ruling, punches)` |
-| `match ruling { :accepted(matches) => ... }` | `match ruling.verdict { :accepted(matches) => ... }` |
+| `match ruling { ... }` | `match ruling.verdict { ... }`, with the same cases |
 | `ruling is :accepted(_)` | `ruling.verdict is :accepted(_)` |
 | Building or editing a `Ruling` or an `Account` | Get it from `check` or `account_for` |
 
@@ -278,13 +279,13 @@ Proved, for every course and every run:
   loops as untried. That it lists no others, and their order, are only tested.
 - A `Ruling` and an `Account` hold their course's spares. That the report uses them is only tested.
 - `Course(...)`, `route` and `check` always end, and never panic, given enough memory. In
-  `account_for`, that's proved only of the search for the fewest missing visits, so the rules
-  about an account hold whenever it gives an answer.
+  `account_for`, that's proved only of the search for the fewest missing visits, so the rules about
+  an account hold whenever it gives an answer.
 
 Only tested:
 - Reading the files. Drawn courses and runs are written in varied layouts, and have to read back the
-  same. A misspelled keyword or control, a number that's written with `#`, a loop that's named like a
-  control, a flawed spare or a second `punches` line has to be reported with its line.
+  same. A misspelled keyword or control, a number that's written with `#`, a loop that's named like
+  a control, a flawed spare or a second `punches` line has to be reported with its line.
 - The report. On drawn races, each of its rows, punch numbers and reasons is checked against the
   course and the card. With spares, it has to read as it does for the controls' own codes, and then
   list the punches at spare units.
