@@ -102,6 +102,24 @@ echo punches $card $(seq 1 11) >> run
 expect_account 918
 expect_text out 'Section 153: the card fits loops L6 L5 L4 L3 L2 L1, but L1 L2 L3 L4 L5 L6 was assigned.'
 
+# 133 butterflies of seven loops, each run backward. Only the middle loop keeps its place.
+: > course
+: > run
+card=
+for center in $(seq 1001 1133); do
+  echo butterfly $center >> course
+  card="$card $center"
+  for n in 1 2 3 4 5 6 7; do
+    echo loop L$n $center$n >> course
+    card="$card $center$((8 - n)) $center"
+  done
+  echo loops L1 L2 L3 L4 L5 L6 L7 >> run
+done
+echo sequence $(seq 1 5) >> course
+echo punches $card $(seq 1 5) >> run
+expect_account 798
+expect_text out "Section 133: other orders of its 7 loops weren't tried."
+
 # A spare for each of 100,000 controls, on a card that was punched only at the spares.
 {
   seq 1 100000 | sed 's/.*/spare 1000000& for &/'
