@@ -1,14 +1,7 @@
 import random
-import ./notation
 import ./races { at_random_units, random_race, random_runs, random_spares }
 import ./spares { Spare }
-
-const forest = "sequence 31\nany-order 41 42\nbutterfly 100\nloop A 51 52\nloop B 61"
-
-fn account_on(course_text: Str, run_text: Str) -> Account {
-  run = notation.read_run(run_text)
-  account_for(notation.read_course(course_text), run.loop_orders, run.punches)
-}
+import ./texts { account_on, forest }
 
 fn outcomes(course_text: Str, run_text: Str) -> List<Outcome> {
   account_on(course_text, run_text).entries.map(entry => entry.outcome)

@@ -7,6 +7,7 @@ import ./races {
   Race, at_random_units, random_file_race, random_runs, random_spares, random_valid_run,
 }
 import ./spares { Spare }
+import ./texts { forest, table_punches }
 
 const course_text = "sequence 31\nany-order 41 42\nbutterfly 100\nloop A 51\nloop B 61\n"
 const run_text = "loops B A\npunches 31 42 41 100 61 100 51 100\n"
@@ -84,7 +85,7 @@ test "--account changes nothing for an accepted run or a bad file" with scenario
     ("course", "sequence 31 31", 2),
   )
   with_tool(() => {
-    write_file("course", "sequence 31\nany-order 41 42\nbutterfly 100\nloop A 51 52\nloop B 61")
+    write_file("course", forest)
     write_file(name, text)
     plain = run_command("course run")
     expect plain.exit_code == exit_code and plain.stdout.is_empty() == (exit_code == 2)
@@ -233,13 +234,6 @@ test "a reader that goes away ends the tool with 141" with scenarios {
 }
 
 const spare_course = "sequence 31 32 33\nspare 132 for 32"
-const forest = "sequence 31\nany-order 41 42\nbutterfly 100\nloop A 51 52\nloop B 61"
-
-// The punch column of a report's table.
-fn punches_of(report: Str) -> Text {
-  rows = report.split_text("\n\n").list()[1].lines()[1..]
-  rows.map(row => Text(row.words().list()[2])).join(" ")
-}
 
 test "a punch at a spare unit counts, and so does one at the control's own" with scenarios {
   command = each("course run", "--account course run")
@@ -327,7 +321,7 @@ test "spares stand in for a group's control and a center, wherever their lines a
     write_file("course", course)
     write_file("run", "loops B A\npunches 31 42 141 100 61 200 51 52 201")
     whole = run_command("course run")
-    expect whole.exit_code == 0 and punches_of(whole.stdout) == "1 3 2 4 5 6 7 8 9"
+    expect whole.exit_code == 0 and table_punches(whole.stdout) == "1 3 2 4 5 6 7 8 9"
     expect whole.stdout.ends_with(
       "section 3, center, after loop A\n\nPunches at spare units: {listed}\n"
     )
@@ -402,7 +396,7 @@ test "any other comment may hold a number" with scenarios {
     write_file("course", "#33 was taken in\nsequence 31 32 # 33\nsequence 34 #see #35")
     write_file("run", "punches 31 32 34 # bib #7")
     shown = run_command("course run")
-    expect shown.exit_code == 0 and punches_of(shown.stdout) == "1 2 3"
+    expect shown.exit_code == 0 and table_punches(shown.stdout) == "1 2 3"
   })
 }
 

@@ -3,13 +3,13 @@
 
 import random
 import ./course { Butterfly, Loop }
-import ./notation
 import ./races { Race, codes, random_controls, random_race, random_runs }
+import ./texts { read_texts }
 
 // Each butterfly's section, counting from 1, and the order that fits.
 fn fitting(course_text: Str, run_text: Str) -> List<Text> {
-  run = notation.read_run(run_text)
-  found = other_orders(notation.read_course(course_text), run.loop_orders, run.punches)
+  (race_course, run) = read_texts(course_text, run_text)
+  found = other_orders(race_course, run.loop_orders, run.punches)
   found.map(other => "{other.section + 1}: {other.fits.join(" ")}")
 }
 

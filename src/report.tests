@@ -1,13 +1,8 @@
-import ./notation
-
-fn report_on(course_text: Str, run_text: Str) -> Text {
-  run = notation.read_run(run_text)
-  explain(notation.read_course(course_text).route(run.loop_orders).check(run.punches), run.punches)
-}
+import ./texts { forest, opening_lines, table_punches, worded_account, worded_ruling }
 
 test "an accepted run shows the punch for each visit" {
   course = "sequence 31\nany-order 41 42\nbutterfly 100\nloop A 51"
-  expect report_on(course, "loops A\npunches 31 31 42 41 100 51 99 100") == """
+  expect worded_ruling(course, "loops A\npunches 31 31 42 41 100 51 99 100") == """
     ACCEPTED
 
     visit  control  punch  requirement
@@ -24,7 +19,7 @@ test "an accepted run shows the punch for each visit" {
 }
 
 test "a blank card is rejected at the first control" {
-  expect report_on("sequence 31 32", "punches") == """
+  expect worded_ruling("sequence 31 32", "punches") == """
     REJECTED: no punch for visit 1, control 31 (section 1, fixed order)
     Control 31 was never punched.
 
@@ -32,7 +27,7 @@ test "a blank card is rejected at the first control" {
 }
 
 test "a missed return says why the center's other punches don't count" {
-  expect report_on("butterfly 100\nloop A 51", "loops A\npunches 100 100 51") == """
+  expect worded_ruling("butterfly 100\nloop A 51", "loops A\npunches 100 100 51") == """
     REJECTED: no punch for visit 3, control 100 (section 1, center, after loop A)
     It had to come after punch 3, at control 51.
     Punch 1, at control 100, already counted for visit 1.
@@ -48,46 +43,27 @@ test "a missed return says why the center's other punches don't count" {
 }
 
 test "a group's control only has to follow the section before it" {
-  report = report_on("sequence 31\nany-order 41 42", "punches 42 31 41")
+  report = worded_ruling("sequence 31\nany-order 41 42", "punches 42 31 41")
   expect report.lines()[1] == "It had to come after punch 2, at control 31."
 }
 
 test "a control after a group has to follow the group's last punch" {
-  report = report_on("any-order 41 42\nsequence 31", "punches 42 31 41")
+  report = worded_ruling("any-order 41 42\nsequence 31", "punches 42 31 41")
   expect report.lines()[1] == "It had to come after punch 3, at control 41."
 }
 
 test "a control that two groups list needs two punches" {
-  report = report_on("any-order 41 42\nany-order 41 43", "punches 41 42")
+  report = worded_ruling("any-order 41 42\nany-order 41 43", "punches 41 42")
   expect report.lines()[2] == "Punch 1, at control 41, already counted for visit 1."
 }
 
 test "a loop's name can't send commands to the terminal" {
-  report = report_on("butterfly 100\nloop \u{1b}c 51", "loops \u{1b}c\npunches 100")
+  report = worded_ruling("butterfly 100\nloop \u{1b}c 51", "loops \u{1b}c\npunches 100")
   expect report.lines()[0].ends_with("loop \u{fffd}c)")
 }
 
-const forest = "sequence 31\nany-order 41 42\nbutterfly 100\nloop A 51 52\nloop B 61"
-
-fn account_on(course_text: Str, run_text: Str) -> Text {
-  run = notation.read_run(run_text)
-  race_course = notation.read_course(course_text)
-  explain_account(account.account_for(race_course, run.loop_orders, run.punches), run.punches)
-}
-
-// The lines above a report's table.
-fn verdict_of(report: Str) -> List<Text> {
-  report.cut_text("\n\n").0.lines().map(line => Text(line))
-}
-
-// The punch column of a report's table.
-fn punches_of(report: Str) -> Text {
-  rows = report.split_text("\n\n").list()[1].lines()[1..]
-  rows.map(row => Text(row.words().list()[2])).join(" ")
-}
-
 test "an account names every missing visit, and has a row for each visit" {
-  expect account_on(forest, "loops B A\npunches 31 42 99 61 100 51 52 100") == """
+  expect worded_account(forest, "loops B A\npunches 31 42 99 61 100 51 52 100") == """
     REJECTED: 2 of 9 visits missing
     Visit 2, control 41 (section 2, any order): never punched.
     Visit 4, control 100 (section 3, center, on arrival): no fresh punch.
@@ -110,38 +86,38 @@ test "an account names every missing visit, and has a row for each visit" {
 
 test "an account blames a missed center, where the ruling blames the next loop" {
   run = "loops B A\npunches 31 41 42 100 100 61 51 52 100"
-  report = account_on(forest, run)
-  expect verdict_of(report) == [
+  report = worded_account(forest, run)
+  expect opening_lines(report) == [
     "REJECTED: 1 of 9 visits missing",
     "Visit 6, control 100 (section 3, center, after loop B): no fresh punch.",
   ]
-  expect punches_of(report) == "1 2 3 4 6 - 7 8 9"
+  expect table_punches(report) == "1 2 3 4 6 - 7 8 9"
   expect report.ends_with("\nPunches not counted: 5 (control 100)\n")
-  expect report_on(forest, run).starts_with("REJECTED: no punch for visit 7, control 51 ")
+  expect worded_ruling(forest, run).starts_with("REJECTED: no punch for visit 7, control 51 ")
 }
 
 test "an account of an accepted run reads just as its ruling does" {
   run = "loops B A\npunches 31 42 41 99 100 61 100 51 52 100"
-  expect account_on(forest, run) == report_on(forest, run)
+  expect worded_account(forest, run) == worded_ruling(forest, run)
 }
 
 test "an account lists the punches that were out of order, but not a double punch" {
-  doubled = account_on("sequence 31 32 33 34", "punches 31 33 33 32 34")
-  expect verdict_of(doubled) == [
+  doubled = worded_account("sequence 31 32 33 34", "punches 31 33 33 32 34")
+  expect opening_lines(doubled) == [
     "REJECTED: 1 of 4 visits missing",
     "Visit 3, control 33 (section 1, fixed order): out of order, at punch 2.",
   ]
-  expect punches_of(doubled) == "1 4 - 5"
+  expect table_punches(doubled) == "1 4 - 5"
   expect doubled.ends_with("\nPunches not counted: 2 (control 33), 3 (control 33)\n")
 
-  expect verdict_of(account_on("sequence 31 32 33 34", "punches 34 31 34 32 33")) == [
+  expect opening_lines(worded_account("sequence 31 32 33 34", "punches 34 31 34 32 33")) == [
     "REJECTED: 1 of 4 visits missing",
     "Visit 4, control 34 (section 1, fixed order): out of order, at punches 1, 3.",
   ]
 }
 
 test "an account of a blank card has every visit missing" {
-  expect account_on("sequence 31 32 33 34", "punches") == """
+  expect worded_account("sequence 31 32 33 34", "punches") == """
     REJECTED: 4 of 4 visits missing
     Visit 1, control 31 (section 1, fixed order): never punched.
     Visit 2, control 32 (section 1, fixed order): never punched.
@@ -155,50 +131,50 @@ test "an account of a blank card has every visit missing" {
         4       34      -  section 1, fixed order
 
     """
-  expect account_on("sequence 31", "punches").starts_with("REJECTED: 1 of 1 visits missing\n")
+  expect worded_account("sequence 31", "punches").starts_with("REJECTED: 1 of 1 visits missing\n")
 }
 
 test "an account gives up a group's late control, unless that's a tie" {
   course = "any-order 41 42 43\nsequence 31 32"
-  late = account_on(course, "punches 43 31 32 41")
-  expect punches_of(late) == "- - 1 2 3"
-  expect verdict_of(late)[1..] == [
+  late = worded_account(course, "punches 43 31 32 41")
+  expect table_punches(late) == "- - 1 2 3"
+  expect opening_lines(late)[1..] == [
     "Visit 1, control 41 (section 1, any order): out of order, at punch 4.",
     "Visit 2, control 42 (section 1, any order): never punched.",
   ]
 
-  tied = account_on(course, "punches 43 31 32 42 41")
-  expect punches_of(tied) == "5 4 1 - -"
-  expect verdict_of(tied)[1..] == [
+  tied = worded_account(course, "punches 43 31 32 42 41")
+  expect table_punches(tied) == "5 4 1 - -"
+  expect opening_lines(tied)[1..] == [
     "Visit 4, control 31 (section 2, fixed order): out of order, at punch 2.",
     "Visit 5, control 32 (section 2, fixed order): out of order, at punch 3.",
   ]
 }
 
 test "an account says if the loops were run in another order, and still rejects the run" {
-  swapped = account_on(forest, "loops B A\npunches 31 41 42 100 51 52 100 61 100")
-  expect verdict_of(swapped) == [
+  swapped = worded_account(forest, "loops B A\npunches 31 41 42 100 51 52 100 61 100")
+  expect opening_lines(swapped) == [
     "REJECTED: 2 of 9 visits missing",
     "Section 3: the card fits loops A B, but B A was assigned.",
     "Visit 5, control 61 (section 3, loop B): out of order, at punch 8.",
     "Visit 6, control 100 (section 3, center, after loop B): out of order, at punch 9.",
   ]
-  expect punches_of(swapped) == "1 2 3 4 - - 5 6 7"
+  expect table_punches(swapped) == "1 2 3 4 - - 5 6 7"
 
-  incomplete = account_on(forest, "loops B A\npunches 41 42 100 51 52 100 61 100")
+  incomplete = worded_account(forest, "loops B A\npunches 41 42 100 51 52 100 61 100")
   expect incomplete.starts_with("REJECTED: 3 of 9 visits missing\nVisit 1, ")
 }
 
 test "an account names each butterfly whose order would differ, and no other" {
   course = "butterfly 100\nloop A 51\nloop B 61\nbutterfly 200\nloop C 71\nloop D 81\nloop E 71"
   card = "punches 100 51 100 61 100 200 71 200 71 200 81 200"
-  expect verdict_of(account_on(course, "loops A B\nloops D E C\n{card}")) == [
+  expect opening_lines(worded_account(course, "loops A B\nloops D E C\n{card}")) == [
     "REJECTED: 2 of 12 visits missing",
     "Section 2: the card fits loops E C D, but D E C was assigned.",
     "Visit 7, control 81 (section 2, loop D): out of order, at punch 11.",
     "Visit 11, control 71 (section 2, loop C): out of order, at punch 7.",
   ]
-  expect verdict_of(account_on(course, "loops B A\nloops D E C\n{card}"))[1..3] == [
+  expect opening_lines(worded_account(course, "loops B A\nloops D E C\n{card}"))[1..3] == [
     "Section 1: the card fits loops A B, but B A was assigned.",
     "Section 2: the card fits loops E C D, but D E C was assigned.",
   ]
@@ -207,11 +183,11 @@ test "an account names each butterfly whose order would differ, and no other" {
 test "six loops are tried in other orders, and seven aren't" {
   six = "butterfly 100\nloop A 51\nloop B 52\nloop C 53\nloop D 54\nloop E 55\nloop F 56"
   card = "punches 100 52 100 51 100 53 100 54 100 55 100 56 100"
-  expect verdict_of(account_on(six, "loops A B C D E F\n{card}"))[1]
+  expect opening_lines(worded_account(six, "loops A B C D E F\n{card}"))[1]
     == "Section 1: the card fits loops B A C D E F, but A B C D E F was assigned."
 
-  seven = account_on("{six}\nloop G 57", "loops A B C D E F G\n{card} 57 100")
-  expect verdict_of(seven)[..2]
+  seven = worded_account("{six}\nloop G 57", "loops A B C D E F G\n{card} 57 100")
+  expect opening_lines(seven)[..2]
     == ["REJECTED: 2 of 15 visits missing", "Section 1: other orders of its 7 loops weren't tried."]
 }
 
@@ -223,7 +199,7 @@ test "each butterfly of more than six loops is named as untried, in the course's
     run += "\nloops {names.join(" ")}"
   }
 
-  expect verdict_of(account_on(course, run))[1..4] == [
+  expect opening_lines(worded_account(course, run))[1..4] == [
     "Section 2: other orders of its 8 loops weren't tried.",
     "Section 4: other orders of its 7 loops weren't tried.",
     "Visit 1, control 31 (section 1, fixed order): never punched.",
@@ -232,7 +208,7 @@ test "each butterfly of more than six loops is named as untried, in the course's
 
 test "a loop's name in an account can't send commands to the terminal" {
   course = "butterfly 100\nloop \u{1b}c 51\nloop B 61"
-  report = account_on(course, "loops B \u{1b}c\npunches 100 51 100 61 100")
+  report = worded_account(course, "loops B \u{1b}c\npunches 100 51 100 61 100")
   expect report.lines()[1]
     == "Section 1: the card fits loops \u{fffd}c B, but B \u{fffd}c was assigned."
   expect not report.contains("\u{1b}")

@@ -1,5 +1,6 @@
 // Reads reports on drawn races as an official would, and checks each statement in them against the
-// course and the card. It looks only at the report's text, and never at the ruling behind it.
+// course and the card. The statements are taken from the report's text. A ruling's verdict is asked
+// for only to tell whether a card is accepted, under its own loop orders or those that are shown.
 
 import random
 import ./account
@@ -47,14 +48,15 @@ fn requirements_of(race: Race) -> List<Requirement> {
   requirements
 }
 
-// `counted` has the number of the punch for each visit in the table, counting from 1.
-data Report { verdict: List<Text>, rows: List<Text>, counted: List<Int>, last_line: Text? }
+// `opening` has the lines above the table. `counted` has the number of the punch for each visit in
+// the table, counting from 1.
+data Report { opening: List<Text>, rows: List<Text>, counted: List<Int>, last_line: Text? }
 
-fn report_on(race: Race, punches: [Control]) -> Report {
+fn parsed_report(race: Race, punches: [Control]) -> Report {
   text = report.explain(Course(race.sections).route(race.loop_orders).check(punches), punches)
   var paragraphs =
     text.split_text("\n\n").map(paragraph => paragraph.lines().map(line => Text(line)))
-  var parsed = Report { verdict: paragraphs.remove(0), rows: [], counted: [], last_line: none }
+  var parsed = Report { opening: paragraphs.remove(0), rows: [], counted: [], last_line: none }
   if paragraphs.first() is some(lines) and lines[0] == "visit  control  punch  requirement" {
     for row in paragraphs.remove(0)[1..] {
       words = row.words().list()
@@ -93,7 +95,7 @@ fn expect_true_rejection(shown: Report, race: Race, punches: [Control]) {
   requirements = requirements_of(race)
   met = shown.counted.size
   Requirement { control, step, description } = requirements[met]
-  var lines = copy shown.verdict
+  var lines = copy shown.opening
   expect lines.remove(0)
     == "REJECTED: no punch for visit {met + 1}, control {control} ({description})"
   if not punches.has(control) {
@@ -109,16 +111,16 @@ fn expect_true_rejection(shown: Report, race: Race, punches: [Control]) {
   }
 
   // One more punch at the control, right after that one, would indeed have met the visit.
-  expect report_on(race, punches[..after] + [control] + punches[after..]).counted.size > met
+  expect parsed_report(race, punches[..after] + [control] + punches[after..]).counted.size > met
 
   // Each punch at the control has one reason, and the reason is true.
   for index, punch in punches {
     if punch != control { continue }
-    opening = "Punch {index + 1}, at control {control}, "
+    prefix = "Punch {index + 1}, at control {control}, "
     if shown.counted.find(index + 1) is some(visit) {
-      expect lines.remove(0) == "{opening}already counted for visit {visit + 1}."
+      expect lines.remove(0) == "{prefix}already counted for visit {visit + 1}."
     } else {
-      expect lines.remove(0) == "{opening}came too early."
+      expect lines.remove(0) == "{prefix}came too early."
       expect index + 1 < after
     }
   }
@@ -131,10 +133,10 @@ test "all that a report says is true of the course and the card" (seed: u64) {
   race = random_race(edit rng)
   requirements = requirements_of(race)
   for punches in random_runs(edit rng, race) {
-    shown = report_on(race, punches)
+    shown = parsed_report(race, punches)
     expect_true_table(shown, requirements, punches)
     if shown.counted.size == requirements.size {
-      expect shown.verdict == ["ACCEPTED"]
+      expect shown.opening == ["ACCEPTED"]
     } else {
       expect_true_rejection(shown, race, punches)
     }
@@ -155,16 +157,16 @@ fn true_reason(control: Control, punches: [Control], counted: [Int]) -> Text {
 
 // Returns the lines about loop order, after checking that the card is accepted under what they
 // show.
-fn true_order_lines(verdict: Str, race: Race, punches: [Control]) -> List<Text> {
+fn true_order_lines(opening: Str, race: Race, punches: [Control]) -> List<Text> {
   var lines = List<Text>(), orders = List<List<Text>>()
   for index, section in race.sections {
     if section is not :butterfly(_) { continue }
     assigned = race.loop_orders[orders.size]
-    opening = "Section {index + 1}: the card fits loops "
-    if verdict.lines().first_where(line => line.starts_with(opening)) is some(line) {
-      fits = line.trim_prefix(opening).cut(',').0.words().map(name => Text(name))
+    prefix = "Section {index + 1}: the card fits loops "
+    if opening.lines().first_where(line => line.starts_with(prefix)) is some(line) {
+      fits = line.trim_prefix(prefix).cut(',').0.words().map(name => Text(name))
       expect fits != assigned
-      lines.push("{opening}{fits.join(" ")}, but {assigned.join(" ")} was assigned.")
+      lines.push("{prefix}{fits.join(" ")}, but {assigned.join(" ")} was assigned.")
       orders.push(fits)
     } else {
       orders.push(assigned)
