@@ -1,5 +1,5 @@
 import random
-import ./races { at_random_units, random_race, random_runs, random_spares }
+import ./races { at_random_units, random_race, random_runs, random_spares, with_shuffled_orders }
 import ./spares { Spare }
 import ./texts { account_on, forest }
 
@@ -69,8 +69,7 @@ test "a card gets the same account at any of its controls' units" (seed: u64) {
   var rng = random.new(seed)
   race = random_race(edit rng)
   spare_units = random_spares(edit rng, race)
-  var as_run = copy race
-  for edit order in as_run.loop_orders { rng.shuffle(edit order) }
+  as_run = with_shuffled_orders(edit rng, race)
   for controls in random_runs(edit rng, race) + random_runs(edit rng, as_run) {
     punches = at_random_units(edit rng, spare_units, controls)
     with_spares = account_for(Course(race.sections, spare_units), race.loop_orders, punches)

@@ -4,7 +4,8 @@ import random
 import server/scenarios { CommandResult, run_command, start_command, write_file }
 import ./files { add_spare_lines, course_lines, lay_out, run_lines }
 import ./races {
-  Race, at_random_units, random_file_race, random_runs, random_spares, random_valid_run,
+  Race, at_random_units, random_card, random_file_race, random_spares, random_valid_run,
+  spoiled_runs,
 }
 import ./spares { Spare }
 import ./texts { forest, table_punches }
@@ -113,9 +114,10 @@ test "a race that's written to files gets the ruling that it gets in code" (seed
   spare_units: List<Spare> = if each(false, true) { random_spares(edit rng, race) } else { [] }
   race_course = punchcheck.Course(race.sections, spare_units)
   assigned = race_course.route(race.loop_orders)
+  valid = random_valid_run(edit rng, race)
+  runs = [valid, random_card(edit rng)] + spoiled_runs(edit rng, valid).first_items(2)
   with_tool(() => {
-    // The first run is valid, and the next is random.
-    for controls in random_runs(edit rng, race).first_items(4) {
+    for controls in runs {
       punches = at_random_units(edit rng, spare_units, controls)
       write_race(edit rng, race, punches, spare_units)
       ruling = assigned.check(punches)

@@ -49,6 +49,16 @@ pub fn random_file_race(edit rng: random.Rng, from: [Control] = codes, most: Int
   race
 }
 
+// The race as someone might run it who ignored the assigned loop orders. Each butterfly's order has
+// one chance in `one_in` of being shuffled.
+pub fn with_shuffled_orders(edit rng: random.Rng, take race: Race, one_in: Int = 1) -> Race {
+  for edit order in race.loop_orders {
+    if rng.below(one_in) == 0 { rng.shuffle(edit order) }
+  }
+
+  race
+}
+
 // Draws a course that may double a control, but has no other flaw.
 pub fn random_draft(edit rng: random.Rng) -> Race {
   var race = Race { sections: [], loop_orders: [] }
@@ -144,10 +154,14 @@ pub fn random_valid_run(edit rng: random.Rng, race: Race) -> List<Control> {
   punches
 }
 
-// Returns a valid run, random punches, and a valid run with each punch in turn lost or made early.
-pub fn random_runs(edit rng: random.Rng, race: Race) -> List<List<Control>> {
-  valid = random_valid_run(edit rng, race)
-  var runs: List<List<Control>> = [valid, random_controls(edit rng, codes, rng.below(30))]
+// Draws punches with no regard to any course.
+pub fn random_card(edit rng: random.Rng) -> List<Control> {
+  random_controls(edit rng, codes, rng.below(30))
+}
+
+// Returns the run with each of its punches lost, and with each made early, in no particular order.
+pub fn spoiled_runs(edit rng: random.Rng, valid: [Control]) -> List<List<Control>> {
+  var runs = List<List<Control>>()
   for index, punch in valid {
     var run = valid[..index] + valid[index + 1..]
     runs.push(run)
@@ -155,7 +169,14 @@ pub fn random_runs(edit rng: random.Rng, race: Race) -> List<List<Control>> {
     runs.push(run)
   }
 
+  rng.shuffle(edit runs)
   runs
+}
+
+// Draws runs of all three kinds above, for a test that tries every one.
+pub fn random_runs(edit rng: random.Rng, race: Race) -> List<List<Control>> {
+  valid = random_valid_run(edit rng, race)
+  [valid, random_card(edit rng)] + spoiled_runs(edit rng, valid)
 }
 
 // Draws spares for the race's controls. A control may get several, and a spare may come twice. No
@@ -178,4 +199,16 @@ pub fn at_random_units(
     units = spare_units.filter(spare => spare.control == control).map(spare => spare.code)
     units.get(rng.below(units.size + 1)) else control
   })
+}
+
+// Lists every order of the items, ranked like words in a dictionary whose alphabet is `items`.
+pub fn permutations<T: Copy + Owned>(items: [T]) -> List<List<T>> {
+  if items.is_empty() { return [[]] }
+
+  var all = List<List<T>>()
+  for i, first in items {
+    for rest in permutations(items[..i] + items[i + 1..]) { all.push([first] + rest) }
+  }
+
+  all
 }

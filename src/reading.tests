@@ -4,7 +4,9 @@
 import random
 import ./course { Course }
 import ./notation
-import ./races { Race, codes, random_controls, random_race, random_runs, steps_of }
+import ./races {
+  Race, codes, random_controls, random_race, random_valid_run, spoiled_runs, steps_of,
+}
 
 // The number of each visit's punch, counting from 1, or a dash.
 fn numbers(course_text: Str, punches: [Control]) -> Text {
@@ -101,8 +103,8 @@ test "random punches are read as the model reads them" (seed: u64) {
 test "a run with a lost or an early punch is read as the model reads it" (seed: u64) {
   var rng = random.new(seed)
   race = short_race(edit rng)
-  var runs = random_runs(edit rng, race)
-  _ = runs.remove(1)  // This one is random, and may be too long for the model.
+  valid = random_valid_run(edit rng, race)
+  var runs = [valid] + spoiled_runs(edit rng, valid)
   rng.shuffle(edit runs)
   for punches in runs.first_items(4) { expect_reading_like_model(race, punches) }
 }

@@ -3,7 +3,10 @@
 
 import random
 import ./course { Butterfly, Loop }
-import ./races { Race, codes, random_controls, random_race, random_runs }
+import ./races {
+  Race, codes, permutations, random_controls, random_race, random_runs, random_valid_run,
+  with_shuffled_orders,
+}
 import ./texts { read_texts }
 
 // Each butterfly's section, counting from 1, and the order that fits.
@@ -41,21 +44,10 @@ test "a butterfly of seven loops stays as assigned, while another is reordered" 
   expect fitting(course_text, "{orders}\npunches 0 1 0 2 0 3 0 4 0 5 0 6 0 7 0 9 2 9 1 9") == []
 }
 
-fn orders_of(names: [Text]) -> List<List<Text>> {
-  if names.is_empty() { return [[]] }
-
-  var all = List<List<Text>>()
-  for i, first in names {
-    for rest in orders_of(names[..i] + names[i + 1..]) { all.push([first] + rest) }
-  }
-
-  all
-}
-
 fn choices_of(assigned: [List<Text>]) -> List<List<List<Text>>> {
   first = assigned.first() else return [[]]
   endings = choices_of(assigned[1..])
-  orders_of(first).flat_map(order => endings.map(ending => [order] + ending))
+  permutations(first).flat_map(order => endings.map(ending => [order] + ending))
 }
 
 fn expect_orders_like_model(race: Race, cards: [List<Control>]) {
@@ -79,21 +71,15 @@ fn expect_orders_like_model(race: Race, cards: [List<Control>]) {
   }
 }
 
-// Draws runs that were made under other orders than the assigned ones, and some long random cards,
-// which tend to fit several.
-fn random_cards(edit rng: random.Rng, race: Race) -> List<List<Control>> {
-  var as_run = copy race
-  for edit order in as_run.loop_orders { rng.shuffle(edit order) }
-
-  var cards = random_runs(edit rng, as_run)
-  for size in 10..100 by 10 { cards.push(random_controls(edit rng, codes, size)) }
-  cards
-}
-
 test "the orders that are found are the model's" (seed: u64) {
   var rng = random.new(seed)
   race = random_race(edit rng)
-  expect_orders_like_model(race, random_cards(edit rng, race))
+  as_run = with_shuffled_orders(edit rng, race)
+  var cards = random_runs(edit rng, as_run)
+
+  // Long random cards tend to fit several orders.
+  for size in 10..100 by 10 { cards.push(random_controls(edit rng, codes, size)) }
+  expect_orders_like_model(race, cards)
 }
 
 test "the order that's found for four to six loops is the model's" (seed: u64) {
@@ -103,8 +89,7 @@ test "the order that's found for four to six loops is the model's" (seed: u64) {
   var order = loops.map(each_loop => each_loop.name)
   rng.shuffle(edit order)
   race = Race { sections: [:butterfly(Butterfly { center: 34, loops })], loop_orders: [order] }
-  expect_orders_like_model(
-    race,
-    random_cards(edit rng, race).first_items(1) + [random_controls(edit rng, codes, 40)],
-  )
+  as_run = with_shuffled_orders(edit rng, race)
+  cards = [random_valid_run(edit rng, as_run), random_controls(edit rng, codes, 40)]
+  expect_orders_like_model(race, cards)
 }

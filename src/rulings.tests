@@ -4,21 +4,10 @@
 import random
 import ./course { Course }
 import ./races {
-  Race, at_random_units, codes, random_controls, random_race, random_runs, random_spares,
+  Race, at_random_units, permutations, random_card, random_race, random_runs, random_spares,
   random_valid_run, steps_of,
 }
 import ./route { Control }
-
-fn permutations(controls: [Control]) -> List<List<Control>> {
-  if controls.is_empty() { return [[]] }
-
-  var all = List<List<Control>>()
-  for i, first in controls {
-    for rest in permutations(controls[..i] + controls[i + 1..]) { all.push([first] + rest) }
-  }
-
-  all
-}
 
 // Lists every valid order of the first `count` visits.
 fn valid_orders(steps: [List<Control>], count: Int) -> List<List<Control>> {
@@ -98,7 +87,7 @@ test "a run with a lost punch, or two swapped, is judged as the model judges it"
 test "random punches are judged as the model judges them" (seed: u64) {
   var rng = random.new(seed)
   race = random_race(edit rng)
-  expect_ruling_like_model(race, random_controls(edit rng, codes, rng.below(30)))
+  expect_ruling_like_model(race, random_card(edit rng))
 }
 
 test "a card gets the same verdict at any of its controls' units" (seed: u64) {

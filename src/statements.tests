@@ -7,7 +7,7 @@ import ./account
 import ./course { Course }
 import ./races {
   Race, at_random_units, codes, random_controls, random_race, random_runs, random_spares,
-  random_valid_run, steps_of,
+  random_valid_run, steps_of, with_shuffled_orders,
 }
 import ./report
 import ./route { Control }
@@ -222,8 +222,8 @@ test "all that an account says is true of the course and the card" (seed: u64) {
   var rng = random.new(seed)
   race = random_race(edit rng)
   race_course = Course(race.sections)
-  var cards = random_runs(edit rng, race), as_run = copy race
-  for edit order in as_run.loop_orders { rng.shuffle(edit order) }
+  as_run = with_shuffled_orders(edit rng, race)
+  var cards = random_runs(edit rng, race)
   cards += [random_valid_run(edit rng, as_run), random_controls(edit rng, codes, rng.below(12))]
   for punches in cards {
     text =
@@ -242,11 +242,7 @@ test "an account is never silent about loop order, if that was the only mistake"
   race = random_race(edit rng, List.filled_by(30, i => Control(31 + i)), 8)
   race_course = Course(race.sections)
   for _ in 0..5 {
-    var as_run = copy race
-    for edit order in as_run.loop_orders {
-      if rng.below(2) == 0 { rng.shuffle(edit order) }
-    }
-
+    as_run = with_shuffled_orders(edit rng, race, one_in: 2)
     punches = random_valid_run(edit rng, as_run)
     text =
       report.explain_account(account.account_for(race_course, race.loop_orders, punches), punches)
