@@ -11,6 +11,17 @@ pub type Words = List<Text>
 // `line_numbers` says where each line of words ended up, counting from 1.
 pub data File { text: Text, line_numbers: List<Int> }
 
+pub fn course_file(edit rng: random.Rng, sections: [Section], spare_units: [Spare] = []) -> Text {
+  var lines = course_lines(sections)
+  add_spare_lines(edit rng, edit lines, spare_units)
+  lay_out(edit rng, lines).text
+}
+
+pub fn run_file(edit rng: random.Rng, loop_orders: [List<Text>], punches: [Control]) -> Text {
+  lines = run_lines(edit rng, loop_orders, punches)
+  lay_out(edit rng, lines).text
+}
+
 pub fn course_lines(sections: [Section]) -> List<Words> {
   var lines = List<Words>()
   for section in sections {

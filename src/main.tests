@@ -2,23 +2,33 @@
 
 import random
 import server/scenarios { CommandResult, run_command, start_command, write_file }
-import ./files { add_spare_lines, course_lines, lay_out, run_lines }
+import ./files { course_file, run_file }
 import ./races {
-  Race, at_random_units, random_card, random_file_race, random_spares, random_valid_run,
-  spoiled_runs,
+  at_random_units, random_card, random_file_race, random_spares, random_valid_run, spoiled_runs,
 }
 import ./spares { Spare }
 import ./texts { forest, table_punches }
 
 const course_text = "sequence 31\nany-order 41 42\nbutterfly 100\nloop A 51\nloop B 61\n"
+const forest_card = "punches 31 42 41 99 100 61 100 51 52 100"
 const run_text = "loops B A\npunches 31 42 41 100 61 100 51 100\n"
 
-fn with_tool(scene: fn()) {
-  scenarios.run(main, autostart: false, files: [("course", course_text), ("run", run_text)], scene)
+// Runs `scene` on a machine with the files "course" and "run". One that's none doesn't exist.
+fn with_files(course: [u8]?, run: [u8]?, scene: fn()) {
+  scenarios.run(main, autostart: false, () => {
+    if course is some(contents) { write_file("course", contents) }
+    if run is some(contents) { write_file("run", contents) }
+    scene()
+  })
 }
 
-fn refusal(message: Str) -> CommandResult {
-  CommandResult { exit_code: 2, stderr: "punchcheck: {message}\n" }
+// A refusal exits with 2, prints no ruling, and is the same with or without --account.
+fn expect_refusal(course: [u8]?, run: [u8]?, message: Str) {
+  refusal = CommandResult { exit_code: 2, stderr: "punchcheck: {message}\n" }
+  with_files(course, run, () => {
+    expect run_command("course run") == refusal
+    expect run_command("--account course run") == refusal
+  })
 }
 
 test "an accepted run exits with 0" with scenarios {
@@ -36,7 +46,7 @@ test "an accepted run exits with 0" with scenarios {
         8      100      8  section 3, center, after loop A
 
     """
-  with_tool(() => {
+  with_files(course_text, run_text, () => {
     expect run_command("course run") == CommandResult { stdout: expected }
   })
 }
@@ -49,8 +59,7 @@ test "a rejected run exits with 1" with scenarios {
     Punches not counted: 1 (control 41)
 
     """
-  with_tool(() => {
-    write_file("run", "loops B A\npunches 41")
+  with_files(course_text, "loops B A\npunches 41", () => {
     expect run_command("course run") == CommandResult { exit_code: 1, stdout: expected }
   })
 }
@@ -69,42 +78,18 @@ test "--account lists every missing visit of a rejected run, and exits with 1" w
     Punches not counted: 1 (control 33)
 
     """
-  with_tool(() => {
-    write_file("course", "sequence 31 32 33")
-    write_file("run", "punches 33 32")
+  with_files("sequence 31 32 33", "punches 33 32", () => {
     expect run_command(each("--account course run", "course run --account"))
       == CommandResult { exit_code: 1, stdout: expected }
   })
 }
 
-test "--account changes nothing for an accepted run or a bad file" with scenarios {
-  card = "punches 31 42 41 99 100 61 100 51 52 100"
-  (name, text, exit_code): (Text, Text, Int) = each(
-    ("run", "loops B A\n{card}", 0),
-    ("run", "loops B\n{card}", 2),
-    ("run", "loops B A\n{card}\npunches", 2),
-    ("course", "sequence 31 31", 2),
-  )
-  with_tool(() => {
-    write_file("course", forest)
-    write_file(name, text)
+test "--account changes nothing for an accepted run" with scenarios {
+  with_files(forest, "loops B A\n{forest_card}", () => {
     plain = run_command("course run")
-    expect plain.exit_code == exit_code and plain.stdout.is_empty() == (exit_code == 2)
+    expect plain.exit_code == 0 and not plain.stdout.is_empty()
     expect run_command("--account course run") == plain
   })
-}
-
-fn write_race(
-  edit rng: random.Rng,
-  race: Race,
-  punches: [punchcheck.Control],
-  spare_units: [Spare] = [],
-) {
-  var course = course_lines(race.sections)
-  add_spare_lines(edit rng, edit course, spare_units)
-  write_file("course", lay_out(edit rng, course).text)
-  lines = run_lines(edit rng, race.loop_orders, punches)
-  write_file("run", lay_out(edit rng, lines).text)
 }
 
 test "a race that's written to files gets the ruling that it gets in code" (seed: u64)
@@ -116,20 +101,21 @@ test "a race that's written to files gets the ruling that it gets in code" (seed
   assigned = race_course.route(race.loop_orders)
   valid = random_valid_run(edit rng, race)
   runs = [valid, random_card(edit rng)] + spoiled_runs(edit rng, valid).first_items(2)
-  with_tool(() => {
-    for controls in runs {
-      punches = at_random_units(edit rng, spare_units, controls)
-      write_race(edit rng, race, punches, spare_units)
-      ruling = assigned.check(punches)
-      exit_code = if ruling.verdict is :accepted(_) { 0 } else { 1 }
+  for controls in runs {
+    punches = at_random_units(edit rng, spare_units, controls)
+    ruling = assigned.check(punches)
+    account = punchcheck.account_for(race_course, race.loop_orders, punches)
+    exit_code = if ruling.verdict is :accepted(_) { 0 } else { 1 }
+
+    course = course_file(edit rng, race.sections, spare_units)
+    run = run_file(edit rng, race.loop_orders, punches)
+    with_files(course, run, () => {
       expect run_command("course run")
         == CommandResult { exit_code, stdout: punchcheck.explain(ruling, punches) }
-
-      account = punchcheck.account_for(race_course, race.loop_orders, punches)
       expect run_command("--account course run")
         == CommandResult { exit_code, stdout: punchcheck.explain_account(account, punches) }
-    }
-  })
+    })
+  }
 }
 
 test "a mistake in any butterfly's order names that butterfly, and gives no ruling" (seed: u64)
@@ -137,38 +123,36 @@ test "a mistake in any butterfly's order names that butterfly, and gives no ruli
   var rng = random.new(seed)
   race = random_file_race(edit rng)
   punches = random_valid_run(edit rng, race)
-  with_tool(() => {
-    for index, order in race.loop_orders {
-      butterfly = "butterfly {index + 1}"
-      mistakes: List<(List<Text>, Text)> = [
-        (order[1..], "the order for {butterfly} omits loop {order[0]}"),
-        (order + [order[0]], "the order for {butterfly} repeats loop {order[0]}"),
-        (order + ["Z"], "{butterfly} has no loop Z"),
-      ]
-      for (wrong_order, message) in mistakes {
-        var mistaken = copy race
-        mistaken.loop_orders[index] = wrong_order
-        write_race(edit rng, mistaken, punches)
-        expect run_command("course run") == refusal("run: {message}")
-      }
+  course = course_file(edit rng, race.sections)
+  for index, order in race.loop_orders {
+    butterfly = "butterfly {index + 1}"
+    mistakes: List<(List<Text>, Text)> = [
+      (order[1..], "the order for {butterfly} omits loop {order[0]}"),
+      (order + [order[0]], "the order for {butterfly} repeats loop {order[0]}"),
+      (order + ["Z"], "{butterfly} has no loop Z"),
+    ]
+    for (wrong_order, message) in mistakes {
+      var orders = copy race.loop_orders
+      orders[index] = wrong_order
+      expect_refusal(course, run_file(edit rng, orders, punches), "run: {message}")
     }
-  })
+  }
 }
 
-table BadRun    | text: Str            | message: Str {
-  empty         | ""                   | "there's no punches line"
-  no_order      | "punches 31"         | "the course needs 1 loop order, one for each butterfly, but the runner has 0"
-  unknown       | "loops A C\npunches" | "butterfly 1 has no loop C"
-  repeated      | "loops A A\npunches" | "the order for butterfly 1 repeats loop A"
-  omitted       | "loops A\npunches"   | "the order for butterfly 1 omits loop B"
-  wrong_keyword | "punch 31"           | "line 1: expected loops or punches, but found punch"
+test "a mistake in a run's loop orders gives no ruling" with scenarios {
+  (run, message): (Text, Text) = each(
+    ("punches 31", "the course needs 1 loop order, one for each butterfly, but the runner has 0"),
+    ("loops A C\npunches", "butterfly 1 has no loop C"),
+    ("loops A A\npunches", "the order for butterfly 1 repeats loop A"),
+    ("loops A\npunches", "the order for butterfly 1 omits loop B"),
+    ("loops B\n{forest_card}", "the order for butterfly 1 omits loop A"),
+  )
+  expect_refusal(forest, run, "run: {message}")
 }
 
-test "a mistake in a run's file gives no ruling" (bad: BadRun) with scenarios {
-  with_tool(() => {
-    write_file("run", bad.text)
-    expect run_command("course run") == refusal("run: {bad.message}")
-  })
+test "a run without a punches line gives no ruling" with scenarios {
+  expect_refusal(forest, "", "run: there's no punches line")
+  expect_refusal(forest, "punch 31", "run: line 1: expected loops or punches, but found punch")
 }
 
 test "a second punches line gives no ruling" with scenarios {
@@ -176,21 +160,19 @@ test "a second punches line gives no ruling" with scenarios {
     ("sequence 31 32 33", "punches 31 32\npunches 31 33", 2),
     ("sequence 31 32", "punches 32 31\npunches 32 31", 2),
     ("sequence 31 32 33", "punches 31 32 33\n# spare\npunches", 3),
+    (forest, "loops B A\n{forest_card}\npunches", 3),
   )
-  with_tool(() => {
-    write_file("course", course)
-    write_file("run", run)
-    expect run_command("course run")
-      == refusal("run: line {line}: a run has only one punches line, and this is a second")
-  })
+  problem = "a run has only one punches line, and this is a second"
+  expect_refusal(course, run, "run: line {line}: {problem}")
 }
 
 test "a course that's missing or has a mistake gives no ruling" with scenarios {
-  with_tool(() => {
-    expect run_command("nowhere run") == refusal("nowhere: no such file or folder")
-    write_file("course", "sequence 31\nbutterfly 100")
-    expect run_command("course run") == refusal("course: line 2: the butterfly has no loops")
-  })
+  expect_refusal(none, run_text, "course: no such file or folder")
+  expect_refusal(
+    "sequence 31\nbutterfly 100",
+    run_text,
+    "course: line 2: the butterfly has no loops",
+  )
 }
 
 test "a course that doubles a control gives no ruling" with scenarios {
@@ -200,35 +182,29 @@ test "a course that doubles a control gives no ruling" with scenarios {
     ("butterfly 100\nloop A 51\nsequence 100 32", "line 3: {clash}"),
     ("butterfly 100\nloop A 51\nany-order 100", "line 3: {clash}"),
     ("butterfly 100\nloop A 51\nbutterfly 100\nloop B 61", "line 3: {clash}"),
+    ("sequence 31 31", "line 1: the sequence lists control 31 twice in a row"),
     ("sequence 31 31 32", "line 1: the sequence lists control 31 twice in a row"),
     ("any-order 41 42 41", "line 1: the group lists control 41 twice"),
     ("butterfly 100\nloop A 51 51", "line 1: loop A lists control 51 twice in a row"),
   )
-  with_tool(() => {
-    write_file("course", course)
-    write_file("run", "loops A B\npunches 31 100 51 100 61 100 32")
-    expect run_command("course run") == refusal("course: {message}")
-  })
+  expect_refusal(course, "loops A B\npunches 31 100 51 100 61 100 32", "course: {message}")
 }
 
 test "a file that isn't UTF-8 gives no ruling" with scenarios {
-  name = each("course", "run")
-  with_tool(() => {
-    latin_1: List<u8> = ['#', ' ', 's', 0xfc, 'd']
-    write_file(name, latin_1)
-    expect run_command("course run") == refusal("{name}: it isn't UTF-8 text")
-  })
+  latin_1: List<u8> = ['#', ' ', 's', 0xfc, 'd']
+  expect_refusal(latin_1, run_text, "course: it isn't UTF-8 text")
+  expect_refusal(course_text, latin_1, "run: it isn't UTF-8 text")
 }
 
 test "the command needs both files" with scenarios {
-  with_tool(() => {
+  with_files(course_text, run_text, () => {
     expect run_command("course").exit_code == 2
     expect run_command("--help").stdout.contains("punchcheck [options] COURSE RUN")
   })
 }
 
 test "a reader that goes away ends the tool with 141" with scenarios {
-  with_tool(() => {
+  with_files(course_text, run_text, () => {
     process = start_command("course run")
     process.close_output()
     expect process.wait_for_exit(1m) == 141
@@ -252,9 +228,7 @@ test "a punch at a spare unit counts, and so does one at the control's own" with
     Punches at spare units: 2 (code 132, control 32)
 
     """
-  with_tool(() => {
-    write_file("course", spare_course)
-    write_file("run", "punches 31 132 99 33")
+  with_files(spare_course, "punches 31 132 99 33", () => {
     expect run_command(command) == CommandResult { stdout: expected }
 
     write_file("run", "punches 31 32 33")
@@ -277,9 +251,7 @@ test "a rejection speaks of a spare's punch as one at its control" with scenario
     Punches at spare units: 1 (code 132, control 32)
 
     """
-  with_tool(() => {
-    write_file("course", spare_course)
-    write_file("run", "punches 132 31 33")
+  with_files(spare_course, "punches 132 31 33", () => {
     expect run_command("course run") == CommandResult { exit_code: 1, stdout: expected }
   })
 }
@@ -299,9 +271,7 @@ test "an account counts a spare's punch" with scenarios {
     Punches at spare units: 3 (code 132, control 32)
 
     """
-  with_tool(() => {
-    write_file("course", spare_course)
-    write_file("run", "punches 31 33 132 32")
+  with_files(spare_course, "punches 31 33 132 32", () => {
     expect run_command("--account course run") == CommandResult { exit_code: 1, stdout: expected }
   })
 }
@@ -319,9 +289,7 @@ test "spares stand in for a group's control and a center, wherever their lines a
     spare 201 for 100
     """
   listed = "3 (code 141, control 41), 6 (code 200, control 100), 9 (code 201, control 100)"
-  with_tool(() => {
-    write_file("course", course)
-    write_file("run", "loops B A\npunches 31 42 141 100 61 200 51 52 201")
+  with_files(course, "loops B A\npunches 31 42 141 100 61 200 51 52 201", () => {
     whole = run_command("course run")
     expect whole.exit_code == 0 and table_punches(whole.stdout) == "1 3 2 4 5 6 7 8 9"
     expect whole.stdout.ends_with(
@@ -336,9 +304,9 @@ test "spares stand in for a group's control and a center, wherever their lines a
 }
 
 test "a card with a spare's punch may fit another loop order" with scenarios {
-  with_tool(() => {
-    write_file("course", "{forest}\nspare 161 for 61")
-    write_file("run", "loops B A\npunches 31 41 42 100 51 52 100 161 100")
+  course = "{forest}\nspare 161 for 61"
+  run = "loops B A\npunches 31 41 42 100 51 52 100 161 100"
+  with_files(course, run, () => {
     shown = run_command("--account course run")
     expect shown.exit_code == 1
     expect shown.stdout.lines()[..3] == [
@@ -364,21 +332,7 @@ test "a mistake in a spare gives no ruling" with scenarios {
     ("spare 33 for 32", "line 2: code 33 is already another control of the course"),
     ("spare 132 for 32\nspare 132 for 33", "line 3: code 132 is already a spare for control 32"),
   )
-  with_tool(() => {
-    write_file("course", "sequence 31 32 33\n{lines}")
-    write_file("run", "punches 31 32 33")
-    expect run_command("course run") == refusal("course: {message}")
-  })
-}
-
-// A refusal is the same with or without --account.
-fn expect_refusal(course: Str, run: Str, message: Str) {
-  with_tool(() => {
-    write_file("course", course)
-    write_file("run", run)
-    expect run_command("course run") == refusal(message)
-    expect run_command("--account course run") == refusal(message)
-  })
+  expect_refusal("sequence 31 32 33\n{lines}", "punches 31 32 33", "course: {message}")
 }
 
 test "a control that's written with # gives no ruling" with scenarios {
@@ -394,9 +348,9 @@ test "a control that's written with # gives no ruling" with scenarios {
 }
 
 test "any other comment may hold a number" with scenarios {
-  with_tool(() => {
-    write_file("course", "#33 was taken in\nsequence 31 32 # 33\nsequence 34 #see #35")
-    write_file("run", "punches 31 32 34 # bib #7")
+  course = "#33 was taken in\nsequence 31 32 # 33\nsequence 34 #see #35"
+  run = "punches 31 32 34 # bib #7"
+  with_files(course, run, () => {
     shown = run_command("course run")
     expect shown.exit_code == 0 and table_punches(shown.stdout) == "1 2 3"
   })
@@ -412,11 +366,9 @@ test "a loop whose name looks like a control gives no ruling" with scenarios {
 }
 
 test "a loop may be named by a number up to 30, or by a word that begins with one" with scenarios {
-  with_tool(() => {
-    write_file("course", "butterfly 100\nloop 1 51\nloop 30 61\nloop 71a 71")
-    write_file("run", "loops 30 1 71a\npunches 100 61 100 51 100 71 100")
-    expect run_command("course run").exit_code == 0
-  })
+  course = "butterfly 100\nloop 1 51\nloop 30 61\nloop 71a 71"
+  run = "loops 30 1 71a\npunches 100 61 100 51 100 71 100"
+  with_files(course, run, () => { expect run_command("course run").exit_code == 0 })
 }
 
 const big_butterfly =
@@ -425,9 +377,7 @@ const big_butterfly =
 const big_card = "punches 100 51 100 52 100 53 100 54 100 55 100 56 100 57 100"
 
 test "an account says that it didn't try other orders of seven loops" with scenarios {
-  with_tool(() => {
-    write_file("course", big_butterfly)
-    write_file("run", "loops B A C D E F G\n{big_card}")
+  with_files(big_butterfly, "loops B A C D E F G\n{big_card}", () => {
     shown = run_command("--account course run")
     expect shown.exit_code == 1
     expect shown.stdout.lines()[..5] == [
@@ -450,9 +400,9 @@ test "an account names untried orders only if it shows no others" with scenarios
     ("200 62 200 61 200", 2, "Section 2: the card fits loops Y X, but X Y was assigned."),
     ("200 61 200 200", 1, "Section 1: other orders of its 7 loops weren't tried."),
   )
-  with_tool(() => {
-    write_file("course", "{big_butterfly}\nbutterfly 200\nloop X 61\nloop Y 62")
-    write_file("run", "loops A B C D E F G\nloops X Y\n{big_card} {ending}")
+  course = "{big_butterfly}\nbutterfly 200\nloop X 61\nloop Y 62"
+  run = "loops A B C D E F G\nloops X Y\n{big_card} {ending}"
+  with_files(course, run, () => {
     expect run_command("--account course run").stdout
       .starts_with("REJECTED: {missing} of 20 visits missing\n{line}\nVisit ")
   })
@@ -472,9 +422,7 @@ test "a refusal shows a character outside ASCII by its number" with scenarios {
 }
 
 test "a loop's name is shown as it was written" with scenarios {
-  with_tool(() => {
-    write_file("course", "butterfly 100\nloop Å 51")
-    write_file("run", "loops Å\npunches 100 51 100")
+  with_files("butterfly 100\nloop Å 51", "loops Å\npunches 100 51 100", () => {
     expect run_command("course run").stdout.ends_with("section 1, center, after loop Å\n")
   })
 }

@@ -1,6 +1,8 @@
 import random
 import unicode
-import ./files { Words, add_spare_lines, course_lines, lay_out, one_of, run_lines }
+import ./files {
+  Words, add_spare_lines, course_file, course_lines, lay_out, one_of, run_file, run_lines,
+}
 import ./races { random_controls, random_file_race, random_race, random_spares }
 
 const sample_course = """
@@ -131,16 +133,15 @@ const varied_codes: List<Control> = [
 test "a course is read back as it was written, in any layout" (seed: u64) {
   var rng = random.new(seed)
   race = random_file_race(edit rng, varied_codes, 8)
-  expect read_course(lay_out(edit rng, course_lines(race.sections)).text).sections == race.sections
+  expect read_course(course_file(edit rng, race.sections)).sections == race.sections
 }
 
 test "a course's spares are read back, wherever their lines stand" (seed: u64) {
   var rng = random.new(seed)
   race = random_file_race(edit rng, varied_codes, 8)
   spare_units = random_spares(edit rng, race)
-  var lines = course_lines(race.sections)
-  add_spare_lines(edit rng, edit lines, spare_units)
-  expect read_course(lay_out(edit rng, lines).text) == Course(race.sections, spare_units)
+  text = course_file(edit rng, race.sections, spare_units)
+  expect read_course(text) == Course(race.sections, spare_units)
 }
 
 test "a flawed spare anywhere in a course is reported with its line" (seed: u64) {
@@ -167,8 +168,7 @@ test "a run is read back as it was written, in any layout" (seed: u64) {
   var rng = random.new(seed)
   loop_orders = random_race(edit rng, varied_codes, 8).loop_orders
   punches = random_controls(edit rng, varied_codes, rng.below(60))
-  lines = run_lines(edit rng, loop_orders, punches)
-  expect read_run(lay_out(edit rng, lines).text) == Run { loop_orders, punches }
+  expect read_run(run_file(edit rng, loop_orders, punches)) == Run { loop_orders, punches }
 }
 
 test "a second punches line anywhere in a run is reported with its line" (seed: u64) {

@@ -33,7 +33,9 @@ expect_exit 3 sh -c '"$PROGRAM" course run >&-'
 expect_text err 'the output is incomplete'
 
 expect_exit 2 "$PROGRAM" course missing
-expect_text err 'no such file or folder'
+expect_text err 'punchcheck: missing: no such file or folder'
+expect_exit 2 "$PROGRAM" nowhere run
+expect_text err 'punchcheck: nowhere: no such file or folder'
 
 # Far more than any race has: a long sequence, a group that's run backward, and many loops.
 {
