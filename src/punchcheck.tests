@@ -1,4 +1,6 @@
-import ./texts { forest, ruling_on }
+import ./texts {
+  early_spare_report, forest, forest_card, mended, ruling_on, spare_and_stray_report,
+}
 
 // The number of the punch for each visit of an accepted run, counting from 1.
 fn counted_punches(ruling: Ruling) -> List<Int> {
@@ -11,7 +13,7 @@ test "a course that's built in code rules as the same course does from text" {
   built =
     Course([:sequence([31]), :any_order([41, 42]), :butterfly(Butterfly { center: 100, loops })])
   parsed = read_course(forest)
-  run = read_run("loops B A\npunches 31 42 41 99 100 61 100 51 52 100")
+  run = read_run("loops B A\n{forest_card}")
 
   ruling = built.route(run.loop_orders).check(run.punches)
   expect ruling == parsed.route(run.loop_orders).check(run.punches)
@@ -64,23 +66,10 @@ test "an account gives another loop order as values, and in words" {
 test "a course that's built in code counts a punch at a spare unit, and its report says so" {
   race_course = Course([:sequence([31, 32, 33])], [Spare { code: 132, control: 32 }])
   punches: List<Control> = [31, 132, 99, 33]
-  expected = """
-    ACCEPTED
-
-    visit  control  punch  requirement
-        1       31      1  section 1, fixed order
-        2       32      2  section 1, fixed order
-        3       33      4  section 1, fixed order
-
-    Punches not counted: 3 (control 99)
-
-    Punches at spare units: 2 (code 132, control 32)
-
-    """
   ruling = race_course.route([]).check(punches)
   expect counted_punches(ruling) == [1, 2, 4]
-  expect explain(ruling, punches) == expected
-  expect explain_account(account_for(race_course, [], punches), punches) == expected
+  expect explain(ruling, punches) == spare_and_stray_report
+  expect explain_account(account_for(race_course, [], punches), punches) == spare_and_stray_report
 }
 
 test "a spare with its control's own code changes nothing" {
@@ -109,24 +98,10 @@ test "a course that's built in code may name a loop like a control" {
 }
 
 test "a ruling is worded with its course's spares, given just the ruling and the punches" {
-  race_course = each(
-    read_course("sequence 31 32 33\nspare 132 for 32"),
-    Course([:sequence([31, 32, 33])], [Spare { code: 132, control: 32 }]),
-  )
+  race_course =
+    each(read_course(mended), Course([:sequence([31, 32, 33])], [Spare { code: 132, control: 32 }]))
   too_early: List<Control> = [132, 31, 33]
-  expect explain(race_course.route([]).check(too_early), too_early) == """
-    REJECTED: no punch for visit 2, control 32 (section 1, fixed order)
-    It had to come after punch 2, at control 31.
-    Punch 1, at control 32, came too early.
-
-    visit  control  punch  requirement
-        1       31      2  section 1, fixed order
-
-    Punches not counted: 1 (control 32), 3 (control 33)
-
-    Punches at spare units: 1 (code 132, control 32)
-
-    """
+  expect explain(race_course.route([]).check(too_early), too_early) == early_spare_report
 
   in_order: List<Control> = [31, 132, 33]
   accepted = explain(race_course.route([]).check(in_order), in_order)

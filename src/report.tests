@@ -1,4 +1,4 @@
-import ./texts { forest, opening_lines, table_punches, worded_account, worded_ruling }
+import ./texts { forest, forest_card, opening_lines, table_punches, worded_account, worded_ruling }
 
 test "an accepted run shows the punch for each visit" {
   course = "sequence 31\nany-order 41 42\nbutterfly 100\nloop A 51"
@@ -97,7 +97,7 @@ test "an account blames a missed center, where the ruling blames the next loop" 
 }
 
 test "an account of an accepted run reads just as its ruling does" {
-  run = "loops B A\npunches 31 42 41 99 100 61 100 51 52 100"
+  run = "loops B A\n{forest_card}"
   expect worded_account(forest, run) == worded_ruling(forest, run)
 }
 
