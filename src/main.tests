@@ -8,7 +8,8 @@ import ./races {
 }
 import ./spares { Spare }
 import ./texts {
-  early_spare_report, forest, forest_card, mended, spare_and_stray_report, table_punches,
+  early_spare_report, forest, forest_card, mended, opening_lines, spare_and_stray_report,
+  table_punches,
 }
 
 const short_course = "sequence 31\nany-order 41 42\nbutterfly 100\nloop A 51\nloop B 61\n"
@@ -72,6 +73,20 @@ test "a rejected run exits with 1" with scenarios {
   })
 }
 
+test "a code that's wider than its column is shown whole" with scenarios {
+  expected = """
+    ACCEPTED
+
+    visit  control  punch  requirement
+        1       31      1  section 1, fixed order
+        2  123456789      2  section 1, fixed order
+
+    """
+  with_files("sequence 31 123456789", "punches 31 123456789", () => {
+    expect run_command("course run") == CommandResult { stdout: expected }
+  })
+}
+
 test "a loop's name is shown as it was written" with scenarios {
   with_files("butterfly 100\nloop Å 51", "loops Å\npunches 100 51 100", () => {
     expect run_command("course run").stdout.ends_with("section 1, center, after loop Å\n")
@@ -131,6 +146,45 @@ test "--account changes nothing for an accepted run" with scenarios {
     plain = run_command("course run")
     expect plain.exit_code == 0 and not plain.stdout.is_empty()
     expect run_command("--account course run") == plain
+  })
+}
+
+test "an account counts the rest of a group, where the ruling stops at its missing control"
+    with scenarios {
+  ruling = """
+    REJECTED: no punch for visit 1, control 41 (section 1, any order)
+    Control 41 was never punched.
+
+    Punches not counted: 1 (control 42), 2 (control 43), 3 (control 31)
+
+    """
+  with_files("any-order 41 42 43\nsequence 31", "punches 42 43 31", () => {
+    expect run_command("course run") == CommandResult { exit_code: 1, stdout: ruling }
+
+    account = run_command("--account course run")
+    expect account.exit_code == 1 and table_punches(account.stdout) == "- 1 2 3"
+    expect account.stdout.starts_with("REJECTED: 1 of 4 visits missing\n")
+    expect not account.stdout.contains("Punches not counted")
+  })
+}
+
+test "an account blames a skipped control that comes again, where the ruling blames the next"
+    with scenarios {
+  with_files("sequence 31 32 33 34 32 35", "punches 31 33 34 32 35", () => {
+    ruling = run_command("course run")
+    expect ruling.exit_code == 1 and table_punches(ruling.stdout) == "1 4"
+    expect opening_lines(ruling.stdout) == [
+      "REJECTED: no punch for visit 3, control 33 (section 1, fixed order)",
+      "It had to come after punch 4, at control 32.",
+      "Punch 2, at control 33, came too early.",
+    ]
+
+    account = run_command("--account course run")
+    expect account.exit_code == 1 and table_punches(account.stdout) == "1 - 2 3 4 5"
+    expect opening_lines(account.stdout) == [
+      "REJECTED: 1 of 6 visits missing",
+      "Visit 2, control 32 (section 1, fixed order): no fresh punch.",
+    ]
   })
 }
 
@@ -249,7 +303,23 @@ test "a card with a spare's punch may fit another loop order" with scenarios {
 
 // ---- What a file may hold ----
 
-test "any other comment may hold a number" with scenarios {
+test "a code may have leading zeros, in a spare's line and on a card" with scenarios {
+  expected = """
+    ACCEPTED
+
+    visit  control  punch  requirement
+        1       31      1  section 1, fixed order
+        2       32      2  section 1, fixed order
+
+    Punches at spare units: 2 (code 132, control 32)
+
+    """
+  with_files("sequence 31 32\nspare 0132 for 032", "punches 031 00132", () => {
+    expect run_command("course run") == CommandResult { stdout: expected }
+  })
+}
+
+test "a comment may hold a number, and begin with one on a line of its own" with scenarios {
   course = "#33 was taken in\nsequence 31 32 # 33\nsequence 34 #see #35"
   run = "punches 31 32 34 # bib #7"
   with_files(course, run, () => {
@@ -316,6 +386,17 @@ test "a mistake in a spare gives no ruling" with scenarios {
   expect_refusal("sequence 31 32 33\n{lines}", "punches 31 32 33", "course: {message}")
 }
 
+test "a line that can't be read is named before an earlier section's flaw" with scenarios {
+  problem = "expected a control code, such as 31, but found 3x"
+  expect_refusal("sequence 31 31\nsequence 3x", "punches 31", "course: line 2: {problem}")
+}
+
+test "a mistake in the course is named before one in the run" with scenarios {
+  message = "course: line 1: the sequence lists control 31 twice in a row"
+  expect_refusal("sequence 31 31", "punch 31", message)
+  expect_refusal("sequence 31 31", none, message)
+}
+
 // ---- Refusals of a run ----
 
 test "a run without a punches line gives no ruling" with scenarios {
@@ -343,6 +424,11 @@ test "a mistake in a run's loop orders gives no ruling" with scenarios {
     ("loops B\n{forest_card}", "the order for butterfly 1 omits loop A"),
   )
   expect_refusal(forest, run, "run: {message}")
+}
+
+test "a loop order for a course without a butterfly gives no ruling" with scenarios {
+  problem = "the course needs 0 loop orders, one for each butterfly, but the runner has 1"
+  expect_refusal("sequence 31", "loops A\npunches 31", "run: {problem}")
 }
 
 test "a mistake in any butterfly's order names that butterfly, and gives no ruling" (seed: u64)
