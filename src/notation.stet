@@ -66,19 +66,40 @@ fn in_ascii(word: Str) -> Text {
   shown
 }
 
+type CourseKeyword = section(SectionKind) | butterfly_loop | spare
+type SectionKind = sequence | any_order | butterfly
+type RunKeyword = loops | punches
+
+table course_keyword(word: Str) -> CourseKeyword? {
+  "sequence"  => :section(:sequence)
+  "any-order" => :section(:any_order)
+  "butterfly" => :section(:butterfly)
+  "loop"      => :butterfly_loop
+  "spare"     => :spare
+  else        => none
+}
+
+table run_keyword(word: Str) -> RunKeyword? {
+  "loops"   => :loops
+  "punches" => :punches
+  else      => none
+}
+
 pub fn read_course(text: Str) -> Course {
   var sections = List<Section>(), section_lines = List<Int>()
   var spare_units = List<Spare>(), spare_lines = List<Int>()
   for line in lines_of(text) {
-    match line.keyword {
-      "loop" => add_loop(edit sections, line)
-      "spare" => {
+    keyword = course_keyword(line.keyword) else fail line.error(:not_a_course_keyword(line.keyword))
+    line.refuse_control_in_comment()
+    match keyword {
+      :section(kind) => {
+        sections.push(line.section(kind))
+        section_lines.push(line.number)
+      }
+      :butterfly_loop => add_loop(edit sections, line)
+      :spare => {
         spare_units.push(line.spare())
         spare_lines.push(line.number)
-      }
-      else => {
-        sections.push(line.section())
-        section_lines.push(line.number)
       }
     }
   }
@@ -96,8 +117,13 @@ pub fn read_run(text: Str) -> Run {
   // A run is one card: the file has exactly one punches line, and the punches are that line's.
   claim if succeeds {
     lines_of(text).count(line => line.keyword == "punches") == 1 and every line in lines_of(text) {
-      if line.keyword == "punches" { result.punches == line.controls(line.values()) }
+      if line.keyword == "punches" { result.punches == line.controls(line.values) }
     }
+  }
+
+  // No line of it has a comment that begins as `#33` does, after its keyword and values.
+  claim if succeeds {
+    every line in lines_of(text) { not line.comment_begins_with_digit }
   }
 
   lines = lines_of(text)
@@ -107,17 +133,17 @@ pub fn read_run(text: Str) -> Run {
     invariant lines[..index].count(earlier => earlier.keyword == "punches")
       == if card is none { 0 } else { 1 }
     invariant every earlier in lines[..index] {
-      if earlier.keyword == "punches" { card == earlier.controls(earlier.values()) }
+      if earlier.keyword == "punches" { card == earlier.controls(earlier.values) }
     }
 
-    match line.keyword {
-      "loops" => loop_orders.push(line.values().map(name => Text(name)))
-      "punches" => {
-        codes = line.values()
+    keyword = run_keyword(line.keyword) else fail line.error(:not_a_run_keyword(line.keyword))
+    line.refuse_control_in_comment()
+    match keyword {
+      :loops => loop_orders.push(line.values.map(name => Text(name)))
+      :punches => {
         if card is not none { fail line.error(:second_punches) }
-        card = line.controls(codes)
+        card = line.controls(line.values)
       }
-      else => fail line.error(:not_a_run_keyword(line.keyword))
     }
   }
 
@@ -126,13 +152,14 @@ pub fn read_run(text: Str) -> Run {
   Run { loop_orders, punches }
 }
 
-// `words` are those between the keyword and any comment. Read them through `values`.
-type Line { number: Int, keyword: Str, words: List<Str>, comment_begins_with_digit: Bool }
+// `values` are the words between the keyword and any comment.
+type Line { number: Int, keyword: Str, values: List<Str>, comment_begins_with_digit: Bool }
 
 // In `sequence 31 #32`, the 32 is likelier to be a control than a comment, and mustn't be lost.
-fn Line.values(self) -> [Str] {
+// This is checked as soon as a line's keyword is known, since any other mistake in its values may
+// only come of those that the comment hides, as in `butterfly #100`.
+fn Line.refuse_control_in_comment(self) fails ReadError {
   if @comment_begins_with_digit { fail @error(:control_in_comment) }
-  @words
 }
 
 // Leaves out comments and blank lines.
@@ -145,7 +172,7 @@ fn lines_of(text: Str) -> List<Line> {
     words = content.words().list()
     keyword = words.first() else continue
     comment_begins_with_digit = comment?.get(0) is some('0'..='9')
-    lines.push(Line { number: index + 1, keyword, words: words[1..], comment_begins_with_digit })
+    lines.push(Line { number: index + 1, keyword, values: words[1..], comment_begins_with_digit })
   }
 
   lines
@@ -157,24 +184,22 @@ fn is_other_line_break(char: Char) -> Bool {
   char is '\r' | '\u{b}' | '\u{c}' | '\u{85}' | '\u{2028}' | '\u{2029}'
 }
 
-fn Line.section(self) -> Section {
-  match @keyword {
-    "sequence" => :sequence(@controls(@values()))
-    "any-order" => :any_order(@controls(@values()))
-    "butterfly" => {
-      [center] = @controls(@values()) else fail @error(:not_one_center)
+fn Line.section(self, kind: SectionKind) -> Section {
+  match kind {
+    :sequence => :sequence(@controls(@values))
+    :any_order => :any_order(@controls(@values))
+    :butterfly => {
+      [center] = @controls(@values) else fail @error(:not_one_center)
       :butterfly(Butterfly { center, loops: [] })
     }
-    else => fail @error(:not_a_course_keyword(@keyword))
   }
 }
 
 fn add_loop(edit sections: List<Section>, line: Line) {
-  values = line.values()
   if edit sections.last() is some(:butterfly(butterfly)) {
-    name = values.first() else fail line.error(:unnamed_loop)
+    name = line.values.first() else fail line.error(:unnamed_loop)
     if looks_like_control(name) { fail line.error(:control_as_loop_name(name)) }
-    butterfly.loops.push(Loop { name, controls: line.controls(values[1..]) })
+    butterfly.loops.push(Loop { name, controls: line.controls(line.values[1..]) })
   } else {
     fail line.error(:loop_outside_butterfly)
   }
@@ -184,7 +209,7 @@ fn add_loop(edit sections: List<Section>, line: Line) {
 fn looks_like_control(name: Str) -> Bool { name.parse_size_clamped() is some(31..) }
 
 fn Line.spare(self) -> Spare {
-  [code, "for", control] = @values() else fail @error(:malformed_spare)
+  [code, "for", control] = @values else fail @error(:malformed_spare)
   Spare { code: @control(code), control: @control(control) }
 }
 
