@@ -4,7 +4,7 @@
 import ./course { Course, OrderError, Section }
 import ./reading { Reading }
 import ./reorder { OtherOrder, UntriedButterfly }
-import ./route { Control, Match, Route, Visit }
+import ./route { Code, Control, Match, Route, Visit }
 import ./rules
 import ./spares { Spares }
 
@@ -35,11 +35,11 @@ pub spec fn Account.punches(self) -> [Size?] {
   @entries.map(entry => if entry.outcome is :met(punch) { some(punch) } else { none })
 }
 
-pub spec fn is_best_for(account: Account, visits: [Visit], punches: [Control]) -> Bool {
+pub spec fn is_best_for(account: Account, visits: [Visit], trail: [Control]) -> Bool {
   account.entries.map(entry => entry.visit) == visits
-    and reading.is_valid_reading(visits, punches, account.punches())
+    and reading.is_valid_reading(visits, trail, account.punches())
     and every other: Reading {
-      if reading.is_valid_reading(visits, punches, other) {
+      if reading.is_valid_reading(visits, trail, other) {
         reading.missing_in(account.punches()) <= reading.missing_in(other)
       }
     }
@@ -47,7 +47,7 @@ pub spec fn is_best_for(account: Account, visits: [Visit], punches: [Control]) -
 
 // Accounts for each of a runner's visits, so that as few as possible are missing. `loop_orders` are
 // the assigned ones, as for `Course.route`.
-pub fn account_for(race_course: Course, loop_orders: [List<Text>], punches: [Control]) -> Account
+pub fn account_for(race_course: Course, loop_orders: [List<Text>], punches: [Code]) -> Account
     fails OrderError {
   // A runner with valid loop orders always gets an account, and nobody else does.
   claim succeeds == course.are_valid_orders(race_course.sections, loop_orders)
@@ -57,7 +57,7 @@ pub fn account_for(race_course: Course, loop_orders: [List<Text>], punches: [Con
     is_best_for(
       result,
       race_course.route(loop_orders).visits,
-      spares.punched_controls(race_course.spares, punches),
+      spares.trail_of(race_course.spares, punches),
     )
   }
 
@@ -79,6 +79,7 @@ pub fn account_for(race_course: Course, loop_orders: [List<Text>], punches: [Con
   }
 
   // If a rejected run's account shows none, it names each butterfly that has more than six loops.
+  // The 6 is README.md's promise. It isn't `most_loops`, or a slip there would change this too.
   claim if succeeds and result.missing_count() > 0 and result.other_orders.is_empty() {
     every index, section in race_course.sections {
       if section is :butterfly(butterfly) and butterfly.loops.size > 6 {
@@ -101,18 +102,18 @@ pub fn account_for(race_course: Course, loop_orders: [List<Text>], punches: [Con
   }
 
   // Without spares, the card needn't be copied.
-  controls: [Control] = if assigned.spares.is_empty() {
+  trail: [Control] = if assigned.spares.is_empty() {
     punches
   } else {
     assigned.spares.controls_of(punches)
   }
 
   proof rules.no_visit_is_doubled(race_course, loop_orders)
-  best = reading.best_reading(assigned.visits, controls)
+  best = reading.best_reading(assigned.visits, trail)
   proof full_reading_is_accepted(assigned, punches, best)
 
   // The search for other orders isn't proved, so what it finds is put to the real ruling.
-  other_orders = reorder.other_orders(race_course, loop_orders, controls)
+  other_orders = reorder.other_orders(race_course, loop_orders, trail)
   if not other_orders.is_empty() {
     shown = orders_as_shown(race_course.sections, loop_orders, other_orders)
     if not is_accepted(race_course, shown, punches) {
@@ -121,7 +122,7 @@ pub fn account_for(race_course: Course, loop_orders: [List<Text>], punches: [Con
   }
 
   untried = if other_orders.is_empty() { reorder.untried_butterflies(race_course) } else { [] }
-  entries = entries_for(assigned.visits, controls, best)
+  entries = entries_for(assigned.visits, trail, best)
   Account { entries, other_orders, untried, spares: race_course.spares }
 }
 
@@ -139,7 +140,7 @@ fn orders_as_shown(
   orders
 }
 
-fn is_accepted(race_course: Course, loop_orders: [List<Text>], punches: [Control]) -> Bool {
+fn is_accepted(race_course: Course, loop_orders: [List<Text>], punches: [Code]) -> Bool {
   tried = race_course.route(loop_orders) catch _ { return false }
   tried.check(punches).verdict is :accepted(_)
 }
@@ -159,37 +160,37 @@ pub fn Account.missing_count(self) -> Int {
   @entries.count(entry => entry.outcome is :missing(_))
 }
 
-fn entries_for(visits: [Visit], punches: [Control], chosen: Reading) -> List<Entry> {
+fn entries_for(visits: [Visit], trail: [Control], chosen: Reading) -> List<Entry> {
   counted = Set.of(chosen.filter_map(punch => punch))
   List.filled_by(visits.size, index => Entry {
     visit: visits[index],
     outcome: match chosen[index] {
       some(punch) => :met(punch)
-      none => :missing(reason_for(visits[index].control, punches, counted))
+      none => :missing(reason_for(visits[index].control, trail, counted))
     },
   })
 }
 
-fn reason_for(control: Control, punches: [Control], counted: Set<Size>) -> Reason {
-  if not punches.has(control) { return :never_punched }
+fn reason_for(control: Control, trail: [Control], counted: Set<Size>) -> Reason {
+  if not trail.has(control) { return :never_punched }
 
   var uncounted = List<Size>()
-  for at, punch in punches {
-    is_double = at > 0 and punches[at - 1] == punch
-    if punch == control and not is_double and not counted.has(at) { uncounted.push(at) }
+  for at, punched in trail {
+    is_double = at > 0 and trail[at - 1] == punched
+    if punched == control and not is_double and not counted.has(at) { uncounted.push(at) }
   }
 
   if uncounted.is_empty() { :no_fresh_punch } else { :out_of_order(uncounted) }
 }
 
-proof fn full_reading_is_accepted(assigned: Route, punches: [Control], chosen: Reading) {
-  spec controls = spares.punched_controls(assigned.spares, punches)
+proof fn full_reading_is_accepted(assigned: Route, punches: [Code], chosen: Reading) {
+  spec trail = spares.trail_of(assigned.spares, punches)
 
-  require reading.is_valid_reading(assigned.visits, controls, chosen)
+  require reading.is_valid_reading(assigned.visits, trail, chosen)
 
   claim if reading.missing_in(chosen) == 0 { assigned.check(punches).verdict is :accepted(_) }
 
   if reading.missing_in(chosen) == 0 {
-    prove route.satisfies(assigned.visits, controls, chosen.map(punch => punch else 0))
+    prove route.satisfies(assigned.visits, trail, chosen.map(punch => punch else 0))
   }
 }

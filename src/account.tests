@@ -70,10 +70,10 @@ test "a card gets the same account at any of its controls' units" (seed: u64) {
   race = random_race(edit rng)
   spare_units = random_spares(edit rng, race)
   as_run = with_shuffled_orders(edit rng, race)
-  for controls in random_runs(edit rng, race) + random_runs(edit rng, as_run) {
-    punches = at_random_units(edit rng, spare_units, controls)
+  for trail in random_runs(edit rng, race) + random_runs(edit rng, as_run) {
+    punches = at_random_units(edit rng, spare_units, trail)
     with_spares = account_for(Course(race.sections, spare_units), race.loop_orders, punches)
-    without = account_for(Course(race.sections), race.loop_orders, controls)
+    without = account_for(Course(race.sections), race.loop_orders, trail)
     expect with_spares.entries == without.entries
     expect with_spares.other_orders == without.other_orders
   }

@@ -3,7 +3,7 @@
 
 part course/section_checks, course/spare_checks, course/routes, spec/course
 
-import ./route { Control, Route, Visit }
+import ./route { Code, Control, Route, Visit }
 import ./spares { Spare, Spares }
 
 // One part of a course. A runner has to finish each section before starting the next.

@@ -58,7 +58,7 @@ test "the center needs a fresh punch on every return" {
 
 test "loops in another runner's order are rejected" {
   course = Course([around_100([loop_a, loop_b])])
-  punches: List<Control> = [100, 61, 100, 51, 52, 100]
+  punches: List<Code> = [100, 61, 100, 51, 52, 100]
   expect course.route([["B", "A"]]).check(punches).verdict is :accepted(_)
   expect course.route([["A", "B"]]).check(punches).verdict
     is :rejected(_, Visit { control: 61, .. })

@@ -2,7 +2,7 @@
 
 import random
 import ./course { Section }
-import ./route { Control }
+import ./route { Code, Control }
 import ./spares { Spare }
 
 // The words on one line of a file.
@@ -17,7 +17,7 @@ pub fn course_file(edit rng: random.Rng, sections: [Section], spare_units: [Spar
   lay_out(edit rng, lines).text
 }
 
-pub fn run_file(edit rng: random.Rng, loop_orders: [List<Text>], punches: [Control]) -> Text {
+pub fn run_file(edit rng: random.Rng, loop_orders: [List<Text>], punches: [Code]) -> Text {
   lines = run_lines(edit rng, loop_orders, punches)
   lay_out(edit rng, lines).text
 }
@@ -48,11 +48,7 @@ pub fn add_spare_lines(edit rng: random.Rng, edit lines: List<Words>, spare_unit
 }
 
 // Puts each order before or after the line of punches, and keeps the orders in turn.
-pub fn run_lines(
-  edit rng: random.Rng,
-  loop_orders: [List<Text>],
-  punches: [Control],
-) -> List<Words> {
+pub fn run_lines(edit rng: random.Rng, loop_orders: [List<Text>], punches: [Code]) -> List<Words> {
   var lines: List<Words> = [line_of(["punches"], punches)]
   var next = 0
   for order in loop_orders {

@@ -102,8 +102,8 @@ test "a race that's written to files gets the ruling that it gets in code" (seed
   assigned = race_course.route(race.loop_orders)
   valid = random_valid_run(edit rng, race)
   runs = [valid, random_card(edit rng)] + spoiled_runs(edit rng, valid).first_items(2)
-  for controls in runs {
-    punches = at_random_units(edit rng, spare_units, controls)
+  for trail in runs {
+    punches = at_random_units(edit rng, spare_units, trail)
     ruling = assigned.check(punches)
     account = punchcheck.account_for(race_course, race.loop_orders, punches)
     exit_code = if ruling.verdict is :accepted(_) { 0 } else { 1 }

@@ -2,11 +2,11 @@
 
 import unicode
 import ./course { Butterfly, Course, CourseError, Flaw, Loop, Section, SpareFlaw }
-import ./route { Control }
+import ./route { Code, Control }
 import ./spares { Spare }
 
 // One runner's assigned loop orders, and the punches from their card.
-pub data Run { loop_orders: List<List<Text>>, punches: List<Control> }
+pub data Run { loop_orders: List<List<Text>>, punches: List<Code> }
 
 // Lines are numbered from 1.
 pub type ReadError = no_sections | no_punches | at_line(number: Int, problem: Problem)
@@ -127,7 +127,7 @@ pub fn read_run(text: Str) -> Run {
   }
 
   lines = lines_of(text)
-  var loop_orders = List<List<Text>>(), card: List<Control>? = none
+  var loop_orders = List<List<Text>>(), card: List<Code>? = none
   for index, line in lines {
     // `card` has the punches of the only punches line so far, if there has been one.
     invariant lines[..index].count(earlier => earlier.keyword == "punches")

@@ -15,6 +15,7 @@ import ./rules  // It has only claims. Importing it makes every release prove th
 import ./spares
 
 pub type Control = route.Control
+pub type Code = route.Code
 
 pub type Course = course.Course
 pub type Section = course.Section
@@ -52,16 +53,16 @@ pub fn read_course(text: Str) -> Course fails ReadError { notation.read_course(t
 pub fn read_run(text: Str) -> Run fails ReadError { notation.read_run(text) }
 
 // Words a ruling for an official. `punches` are the ones that it was made on.
-pub fn explain(ruling: Ruling, punches: [Control]) -> Text { report.explain(ruling, punches) }
+pub fn explain(ruling: Ruling, punches: [Code]) -> Text { report.explain(ruling, punches) }
 
 // Accounts for each of a runner's visits, so that as few as possible are missing. `loop_orders` are
 // the assigned ones, as for `Course.route`.
-pub fn account_for(race_course: Course, loop_orders: [List<Text>], punches: [Control]) -> Account
+pub fn account_for(race_course: Course, loop_orders: [List<Text>], punches: [Code]) -> Account
     fails OrderError {
   account.account_for(race_course, loop_orders, punches)
 }
 
 // Words an account for an official. `punches` are the ones that it was made on.
-pub fn explain_account(run_account: Account, punches: [Control]) -> Text {
+pub fn explain_account(run_account: Account, punches: [Code]) -> Text {
   report.explain_account(run_account, punches)
 }

@@ -55,7 +55,7 @@ test "a loop order may come after the punches" {
 
 test "an account gives another loop order as values, and in words" {
   race_course = read_course("sequence 31\nbutterfly 100\nloop A 51\nloop B 61")
-  punches: List<Control> = [31, 100, 51, 100, 61, 100]
+  punches: List<Code> = [31, 100, 51, 100, 61, 100]
   run_account = account_for(race_course, [["B", "A"]], punches)
   expect run_account.other_orders
     == [OtherOrder { section: 1, fits: ["A", "B"], assigned: ["B", "A"] }]
@@ -65,7 +65,7 @@ test "an account gives another loop order as values, and in words" {
 
 test "a course that's built in code counts a punch at a spare unit, and its report says so" {
   race_course = Course([:sequence([31, 32, 33])], [Spare { code: 132, control: 32 }])
-  punches: List<Control> = [31, 132, 99, 33]
+  punches: List<Code> = [31, 132, 99, 33]
   ruling = race_course.route([]).check(punches)
   expect counted_punches(ruling) == [1, 2, 4]
   expect explain(ruling, punches) == spare_and_stray_report
@@ -74,7 +74,7 @@ test "a course that's built in code counts a punch at a spare unit, and its repo
 
 test "a spare with its control's own code changes nothing" {
   race_course = Course([:sequence([31, 32])], [Spare { code: 32, control: 32 }])
-  punches: List<Control> = [31, 32]
+  punches: List<Code> = [31, 32]
   ruling = race_course.route([]).check(punches)
   expect counted_punches(ruling) == [1, 2]
   without = Course([:sequence([31, 32])]).route([]).check(punches)
@@ -100,10 +100,10 @@ test "a course that's built in code may name a loop like a control" {
 test "a ruling is worded with its course's spares, given just the ruling and the punches" {
   race_course =
     each(read_course(mended), Course([:sequence([31, 32, 33])], [Spare { code: 132, control: 32 }]))
-  too_early: List<Control> = [132, 31, 33]
+  too_early: List<Code> = [132, 31, 33]
   expect explain(race_course.route([]).check(too_early), too_early) == early_spare_report
 
-  in_order: List<Control> = [31, 132, 33]
+  in_order: List<Code> = [31, 132, 33]
   accepted = explain(race_course.route([]).check(in_order), in_order)
   expect accepted.starts_with("ACCEPTED\n")
   expect accepted.ends_with("\nPunches at spare units: 2 (code 132, control 32)\n")

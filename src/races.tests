@@ -2,7 +2,7 @@
 
 import random
 import ./course { Butterfly, Loop, Section }
-import ./route { Control }
+import ./route { Code, Control }
 import ./spares { Spare }
 
 // A course, and one runner's loop orders.
@@ -190,12 +190,8 @@ pub fn random_spares(edit rng: random.Rng, race: Race) -> List<Spare> {
 }
 
 // Makes each punch at any one of its control's units.
-pub fn at_random_units(
-  edit rng: random.Rng,
-  spare_units: [Spare],
-  controls: [Control],
-) -> List<Control> {
-  controls.map(control => {
+pub fn at_random_units(edit rng: random.Rng, spare_units: [Spare], trail: [Control]) -> List<Code> {
+  trail.map(control => {
     units = spare_units.filter(spare => spare.control == control).map(spare => spare.code)
     units.get(rng.below(units.size + 1)) else control
   })

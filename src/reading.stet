@@ -7,17 +7,16 @@
 part proofs/reading
 
 import ./route { Control, Visit }
-import ./rules
 
 // The index of a punch for each visit, or none if the visit is missing.
 pub type Reading = List<Size?>
 
 // Each punch is at its visit's control, none counts twice, and they're in the route's order, except
 // within one free-order group.
-pub spec fn is_valid_reading(visits: [Visit], punches: [Control], reading: [Size?]) -> Bool {
+pub spec fn is_valid_reading(visits: [Visit], trail: [Control], reading: [Size?]) -> Bool {
   reading.size == visits.size
     and every i in 0..reading.size {
-      if reading[i] is some(at) { at < punches.size and punches[at] == visits[i].control }
+      if reading[i] is some(at) { at < trail.size and trail[at] == visits[i].control }
     }
     and every later in 0..reading.size {
       every earlier in 0..later {
@@ -32,38 +31,38 @@ pub spec fn missing_in(reading: [Size?]) -> Int { reading.count(punch => punch i
 
 // Returns the reading with the fewest missing visits. If several tie, it's the one that meets the
 // first visit where they differ, and each visit gets its earliest possible punch.
-pub fn best_reading(visits: [Visit], punches: [Control]) -> Reading {
-  proved require route.groups_are_unbroken(visits), rules.groups_have_no_repeats(visits)
-  claim is_valid_reading(visits, punches, result)
+pub fn best_reading(visits: [Visit], trail: [Control]) -> Reading {
+  proved require route.groups_are_unbroken(visits), route.groups_have_no_repeats(visits)
+  claim is_valid_reading(visits, trail, result)
   claim every other: Reading {
-    if is_valid_reading(visits, punches, other) { missing_in(result) <= missing_in(other) }
+    if is_valid_reading(visits, trail, other) { missing_in(result) <= missing_in(other) }
   }
 
   claim never panics
   claim terminates
 
   bounds = stage_bounds(visits)
-  scores = score_stages(visits, punches, bounds)
+  scores = score_stages(visits, trail, bounds)
 
   var reading = List<Size?>(), start: Size = 0
   for stage in 0..bounds.size - 1 {
     // The reading so far keeps the rules, and can still reach the best score.
-    invariant is_valid_reading(visits[..bounds[stage]], punches, reading)
-    invariant start <= punches.size and are_before(reading, start)
+    invariant is_valid_reading(visits[..bounds[stage]], trail, reading)
+    invariant start <= trail.size and are_before(reading, start)
     invariant met_in(reading) + scores[stage][start] >= scores[0][0]
 
     members = visits[bounds[stage]..bounds[stage + 1]]
     prove is_stage(visits, bounds[stage], bounds[stage + 1])
-    chosen = read_stage(members, punches, start, scores[stage][start], scores[stage + 1])
-    proof stage_extends(visits, punches, bounds[stage], bounds[stage + 1], reading, chosen, start)
+    chosen = read_stage(members, trail, start, scores[stage][start], scores[stage + 1])
+    proof stage_extends(visits, trail, bounds[stage], bounds[stage + 1], reading, chosen, start)
     start = end_of(chosen, start)
     reading += chosen
   }
 
   prove every other: Reading {
-    if is_valid_reading(visits, punches, other) { missing_in(reading) <= missing_in(other) }
+    if is_valid_reading(visits, trail, other) { missing_in(reading) <= missing_in(other) }
   } by {
-    no_reading_beats_scores(visits, punches, bounds, scores, other, 0, 0)
+    no_reading_beats_scores(visits, trail, bounds, scores, other, 0, 0)
   }
 
   reading
@@ -90,56 +89,54 @@ fn stage_bounds(visits: [Visit]) -> List<Size> {
 
 // The score at `[stage][start]` is the most visits that can be met from that stage on, with the
 // punches from `start` on.
-fn score_stages(visits: [Visit], punches: [Control], bounds: [Size]) -> List<List<Int>> {
-  proved require are_stage_bounds(visits, bounds), rules.groups_have_no_repeats(visits)
-  claim are_scores_from(visits, punches, bounds, result, 0)
+fn score_stages(visits: [Visit], trail: [Control], bounds: [Size]) -> List<List<Int>> {
+  proved require are_stage_bounds(visits, bounds), route.groups_have_no_repeats(visits)
+  claim are_scores_from(visits, trail, bounds, result, 0)
 
   stages = bounds.size - 1
   var scores = List.filled(stages + 1, List<Int>())
-  scores[stages] = List.filled(punches.size + 1, 0)
+  scores[stages] = List.filled(trail.size + 1, 0)
   for stage in reverse 0..stages {
     // The later stages' scores are right, and none is more than the number of visits that are left.
-    invariant are_scores_from(visits, punches, bounds, scores, stage)
+    invariant are_scores_from(visits, trail, bounds, scores, stage)
     invariant every score in scores[stage] { 0 <= score <= visits.size - bounds[stage] }
 
     members = visits[bounds[stage]..bounds[stage + 1]]
-    scores[stage] = score_stage(members, punches, scores[stage + 1])
+    scores[stage] = score_stage(members, trail, scores[stage + 1])
   }
 
   scores
 }
 
 // Works out a stage's scores from `later`, which are those of the next stage.
-fn score_stage(stage: [Visit], punches: [Control], later: [Int]) -> List<Int> {
-  proved require has_no_repeats(stage), later.size == punches.size + 1
+fn score_stage(stage: [Visit], trail: [Control], later: [Int]) -> List<Int> {
+  proved require has_no_repeats(stage), later.size == trail.size + 1
   proved require every score in later { 0 <= score <= Size.max_items() }
-  claim are_scores(stage, punches, later, result)
+  claim are_scores(stage, trail, later, result)
 
   var scores = copy later, totals = copy later
-  for start in reverse 0..punches.size {
-    invariant every at in start..punches.size + 1 {
-      is_score(stage, punches, later, at, scores[at])
-    }
+  for start in reverse 0..trail.size {
+    invariant every at in start..trail.size + 1 { is_score(stage, trail, later, at, scores[at]) }
 
-    invariant every at in start..punches.size { scores[at] >= scores[at + 1] }
+    invariant every at in start..trail.size { scores[at] >= scores[at + 1] }
 
     // `totals[end]` is the score if the stage's stretch runs from `start` up to `end`.
-    invariant every end in 0..punches.size + 1 {
-      totals[end] == met_between(stage, punches, start, end) + later[end]
+    invariant every end in 0..trail.size + 1 {
+      totals[end] == met_between(stage, trail, start, end) + later[end]
     }
 
     var best = max(scores[start + 1], later[start])
-    control = punches[start]
+    control = trail[start]
     if stage.any(visit => visit.control == control) {
       // This punch meets one more visit in each stretch that stops short of the control's next
       // punch. Those gaps don't overlap, so each control costs one pass over the card in all.
-      best = max(best, raise(edit totals, start + 1, first_punch(punches, control, start + 1)))
+      best = max(best, raise(edit totals, start + 1, first_punch(trail, control, start + 1)))
     }
 
-    prove every end in 0..punches.size + 1 {
-      totals[end] == met_between(stage, punches, start, end) + later[end]
+    prove every end in 0..trail.size + 1 {
+      totals[end] == met_between(stage, trail, start, end) + later[end]
     } by {
-      stretch_grows(stage, punches, start, end)
+      stretch_grows(stage, trail, start, end)
     }
 
     scores[start] = best
@@ -169,35 +166,25 @@ fn raise(edit totals: List<Int>, first: Size, last: Size) -> Int {
 
 // Gives the stage's visits their punches from the longest stretch that still reaches `score`. A
 // longer stretch meets all that a shorter one does, so a tie goes to the earlier visits.
-fn read_stage(
-  stage: [Visit],
-  punches: [Control],
-  start: Size,
-  score: Int,
-  later: [Int],
-) -> Reading {
-  proved require is_score(stage, punches, later, start, score), never_rises(later)
+fn read_stage(stage: [Visit], trail: [Control], start: Size, score: Int, later: [Int]) -> Reading {
+  proved require is_score(stage, trail, later, start, score), never_rises(later)
   claim result.size == stage.size and every i in 0..result.size {
-    if result[i] is some(at) {
-      start <= at < punches.size and punches[at] == stage[i].control
-    }
+    if result[i] is some(at) { start <= at < trail.size and trail[at] == stage[i].control }
   }
 
-  claim just_past(result, start) <= punches.size
+  claim just_past(result, start) <= trail.size
     and met_in(result) + later[just_past(result, start)] >= score
 
-  firsts = stage.map(visit => first_punch(punches, visit.control, start))
-  prove every end in start..punches.size + 1 {
-    firsts.count(first => first < end) == met_between(stage, punches, start, end)
+  firsts = stage.map(visit => first_punch(trail, visit.control, start))
+  prove every end in start..trail.size + 1 {
+    firsts.count(first => first < end) == met_between(stage, trail, start, end)
   } by {
-    firsts_count(stage, punches, firsts, start, end)
+    firsts_count(stage, trail, firsts, start, end)
   }
 
-  var end = punches.size
+  var end = trail.size
   while firsts.count(first => first < end) + later[end] != score {
-    invariant any at in start..end + 1 {
-      met_between(stage, punches, start, at) + later[at] == score
-    }
+    invariant any at in start..end + 1 { met_between(stage, trail, start, at) + later[at] == score }
 
     decreases end
 
@@ -221,12 +208,12 @@ fn end_of(chosen: [Size?], start: Size) -> Size {
 }
 
 // Returns the first punch at the control from `start` on, or else the number of punches.
-fn first_punch(punches: [Control], control: Control, start: Size) -> Size {
-  claim is_first_punch(punches, control, start, result)
+fn first_punch(trail: [Control], control: Control, start: Size) -> Size {
+  claim is_first_punch(trail, control, start, result)
 
-  for at in start..punches.size {
-    if punches[at] == control { return at }
+  for at in start..trail.size {
+    if trail[at] == control { return at }
   }
 
-  punches.size
+  trail.size
 }

@@ -9,8 +9,8 @@ import ./races {
 }
 
 // The number of each visit's punch, counting from 1, or a dash.
-fn numbers(course_text: Str, punches: [Control]) -> Text {
-  reading = best_reading(notation.read_course(course_text).route([]).visits, punches)
+fn numbers(course_text: Str, trail: [Control]) -> Text {
+  reading = best_reading(notation.read_course(course_text).route([]).visits, trail)
   reading.map(punch => punch.map(at => "{at + 1}") else "-").join(" ")
 }
 
@@ -36,13 +36,13 @@ test "a repeated punch doesn't make a group's stretch any better" {
 // A visit has to follow those that have a lower `step`.
 data Need { control: Control, step: Int }
 
-fn all_readings(needs: [Need], punches: [Control]) -> List<Reading> {
+fn all_readings(needs: [Need], trail: [Control]) -> List<Reading> {
   var readings: List<Reading> = [[]]
   for need in needs {
     var longer = List<Reading>()
     for reading in readings {
       longer.push(reading + [none])
-      for at, control in punches {
+      for at, control in trail {
         if control == need.control and can_follow(reading, needs, at) {
           longer.push(reading + [some(at)])
         }
@@ -66,14 +66,14 @@ fn can_follow(reading: Reading, needs: [Need], at: Size) -> Bool {
   true
 }
 
-fn expect_reading_like_model(race: Race, punches: [Control]) {
+fn expect_reading_like_model(race: Race, trail: [Control]) {
   var needs = List<Need>()
   for step, controls in steps_of(race) {
     for control in controls { needs.push(Need { control, step }) }
   }
 
   // The fewest missing, then the first to meet a visit, and then the earliest punches.
-  readings = all_readings(needs, punches)
+  readings = all_readings(needs, trail)
   best = readings.min_by(
     reading => (
       reading.count(punch => punch is none),
@@ -81,7 +81,7 @@ fn expect_reading_like_model(race: Race, punches: [Control]) {
       reading.filter_map(punch => punch),
     )
   )
-  expect best == best_reading(Course(race.sections).route(race.loop_orders).visits, punches)
+  expect best == best_reading(Course(race.sections).route(race.loop_orders).visits, trail)
 }
 
 // The model's work grows exponentially, so its races are kept short.
@@ -106,7 +106,7 @@ test "a run with a lost or an early punch is read as the model reads it" (seed: 
   valid = random_valid_run(edit rng, race)
   var runs = [valid] + spoiled_runs(edit rng, valid)
   rng.shuffle(edit runs)
-  for punches in runs.first_items(4) { expect_reading_like_model(race, punches) }
+  for trail in runs.first_items(4) { expect_reading_like_model(race, trail) }
 }
 
 test "every short card is read as the model reads it, where groups share controls" {

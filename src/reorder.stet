@@ -25,27 +25,26 @@ type Part =
 data Lap { name: Text, controls: List<Control> }
 
 // Lists the butterflies whose orders would have to differ for the card to be accepted, in the
-// course's order. It's empty if the card fits the assigned orders, or none at all. `punches` has
-// the control of each punch, and not a spare's code.
+// course's order. It's empty if the card fits the assigned orders, or none at all.
 pub fn other_orders(
   race_course: Course,
   loop_orders: [List<Text>],
-  punches: [Control],
+  trail: [Control],
 ) -> List<OtherOrder> {
   claim if course.are_valid_orders(race_course.sections, loop_orders) { succeeds }
 
   parts = parts_of(race_course, loop_orders)
 
   // Each part has to be done before the punch at its deadline, for the rest of the card to fit.
-  var deadlines = List.filled(parts.size, punches.size), deadline = punches.size
+  var deadlines = List.filled(parts.size, trail.size), deadline = trail.size
   for index, each_part in reverse parts {
     deadlines[index] = deadline
-    deadline = each_part.latest_start(punches[..deadline]) else return []
+    deadline = each_part.latest_start(trail[..deadline]) else return []
   }
 
   var found = List<OtherOrder>(), start: Size = 0
   for index, each_part in parts {
-    in_time = punches[..deadlines[index]]
+    in_time = trail[..deadlines[index]]
     match each_part {
       :sequence(controls) => start = earliest_end(controls, in_time, start) else panic(no_room)
       :group(controls) => {
@@ -108,15 +107,15 @@ fn parts_of(race_course: Course, loop_orders: [List<Text>]) -> List<Part> {
 }
 
 // Returns the last index from which the punches complete this part.
-fn Part.latest_start(self, punches: [Control]) -> Size? {
+fn Part.latest_start(self, trail: [Control]) -> Size? {
   match self {
-    :sequence(controls) => latest_start(controls, punches)
+    :sequence(controls) => latest_start(controls, trail)
     :group(controls) => {
-      var start = punches.size
-      for control in controls { start = min(start, try punches.find_last(control)) }
+      var start = trail.size
+      for control in controls { start = min(start, try trail.find_last(control)) }
       start
     }
-    :laps(_, laps) => latest_starts(laps, punches)[all_of(laps)]
+    :laps(_, laps) => latest_starts(laps, trail)[all_of(laps)]
   }
 }
 
@@ -127,14 +126,14 @@ fn has_lap(set: Size, index: Size) -> Bool { (set & (1 << index)) != 0 }
 
 // For each set of the laps, returns the last index from which the punches complete them in some
 // order. That's 64 sets for six loops, where there are 720 orders.
-fn latest_starts(laps: [Lap], punches: [Control]) -> List<Size?> {
-  var starts: List<Size?> = [punches.size]
+fn latest_starts(laps: [Lap], trail: [Control]) -> List<Size?> {
+  var starts: List<Size?> = [trail.size]
   for set in 1..=all_of(laps) {
     var candidates = List<Size>()
     for index, first in laps {
       if not has_lap(set, index) { continue }
       deadline = starts[set - (1 << index)] else continue
-      candidates.push(latest_start(first.controls, punches[..deadline]) else continue)
+      candidates.push(latest_start(first.controls, trail[..deadline]) else continue)
     }
 
     starts.push(candidates.max())
@@ -145,14 +144,14 @@ fn latest_starts(laps: [Lap], punches: [Control]) -> List<Size?> {
 
 // Returns the first order of the laps that the punches complete from `start`, and moves `start`
 // past them. Each turn takes the first lap of the assigned order that leaves room for the others.
-fn run_laps(laps: [Lap], punches: [Control], edit start: Size) -> List<Text> {
-  starts = latest_starts(laps, punches)
+fn run_laps(laps: [Lap], trail: [Control], edit start: Size) -> List<Text> {
+  starts = latest_starts(laps, trail)
   var order = List<Text>(), left = all_of(laps)
   for _ in laps {
     for index, lap in laps {
       if not has_lap(left, index) { continue }
       deadline = starts[left - (1 << index)] else continue
-      start = earliest_end(lap.controls, punches[..deadline], start) else continue
+      start = earliest_end(lap.controls, trail[..deadline], start) else continue
       order.push(lap.name)
       left -= 1 << index
       break
@@ -163,17 +162,17 @@ fn run_laps(laps: [Lap], punches: [Control], edit start: Size) -> List<Text> {
 }
 
 // Returns the last index from which the punches have the controls in order.
-fn latest_start(controls: [Control], punches: [Control]) -> Size? {
-  var start = punches.size
-  for control in reverse controls { start = try punches[..start].find_last(control) }
+fn latest_start(controls: [Control], trail: [Control]) -> Size? {
+  var start = trail.size
+  for control in reverse controls { start = try trail[..start].find_last(control) }
   start
 }
 
 // Returns the first index by which the punches from `start` on have the controls in order.
-fn earliest_end(controls: [Control], punches: [Control], start: Size) -> Size? {
+fn earliest_end(controls: [Control], trail: [Control], start: Size) -> Size? {
   var end = start
   for control in controls {
-    rest = try punches.slice(end, punches.size)
+    rest = try trail.slice(end, trail.size)
     end += 1 + try rest.find(control)
   }
 

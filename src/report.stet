@@ -2,45 +2,45 @@
 
 import printf
 import ./account { Account, Entry, Reason }
-import ./route { Control, Match, Ruling, Verdict, Visit }
+import ./route { Code, Control, Match, Ruling, Verdict, Visit }
 import ./spares { Spares }
 
 // `punches` are the ones that the ruling was made on.
-pub fn explain(ruling: Ruling, punches: [Control]) -> Text {
-  with_spares(punches, ruling.spares, controls => ruling_report(ruling.verdict, controls))
+pub fn explain(ruling: Ruling, punches: [Code]) -> Text {
+  with_spares(punches, ruling.spares, trail => ruling_report(ruling.verdict, trail))
 }
 
 // `punches` are the ones that the account was made on.
-pub fn explain_account(run_account: Account, punches: [Control]) -> Text {
-  with_spares(punches, run_account.spares, controls => account_report(run_account, controls))
+pub fn explain_account(run_account: Account, punches: [Code]) -> Text {
+  with_spares(punches, run_account.spares, trail => account_report(run_account, trail))
 }
 
 // Words a report as if each punch had its control's own code, and then lists those that didn't.
-fn with_spares(punches: [Control], course_spares: Spares, word: fn([Control]) -> Text) -> Text {
+fn with_spares(punches: [Code], course_spares: Spares, word: fn([Control]) -> Text) -> Text {
   if course_spares.is_empty() { return word(punches) }
 
-  controls = course_spares.controls_of(punches)
-  join_paragraphs([word(controls), spare_punches(punches, controls)])
+  trail = course_spares.controls_of(punches)
+  join_paragraphs([word(trail), spare_punches(punches, trail)])
 }
 
-fn ruling_report(verdict: Verdict, punches: [Control]) -> Text {
+fn ruling_report(verdict: Verdict, trail: [Control]) -> Text {
   matches = verdict.matches()
   opening = match verdict {
     :accepted(_) => "ACCEPTED\n"
-    :rejected(_, missing) => rejection(missing, matches, punches)
+    :rejected(_, missing) => rejection(missing, matches, trail)
   }
 
-  join_paragraphs([opening, match_table(matches), uncounted_punches(matches, punches)])
+  join_paragraphs([opening, match_table(matches), uncounted_punches(matches, trail)])
 }
 
-fn account_report(run_account: Account, punches: [Control]) -> Text {
+fn account_report(run_account: Account, trail: [Control]) -> Text {
   matches = run_account.matches()
-  if run_account.missing_count() == 0 { return ruling_report(:accepted(matches), punches) }
+  if run_account.missing_count() == 0 { return ruling_report(:accepted(matches), trail) }
 
   join_paragraphs([
     full_rejection(run_account),
     entry_table(run_account.entries),
-    uncounted_punches(matches, punches),
+    uncounted_punches(matches, trail),
   ])
 }
 
@@ -50,10 +50,10 @@ fn join_paragraphs(take paragraphs: List<Text>) -> Text {
 }
 
 // Names the missing visit, and says why no punch at its control could count for it.
-fn rejection(missing: Visit, matches: [Match], punches: [Control]) -> Text {
+fn rejection(missing: Visit, matches: [Match], trail: [Control]) -> Text {
   var text = "REJECTED: no punch for visit {matches.size + 1}, "
   text.add("control {missing.control} ({requirement(missing)})\n")
-  if not punches.has(missing.control) {
+  if not trail.has(missing.control) {
     return text + "Control {missing.control} was never punched.\n"
   }
 
@@ -63,7 +63,7 @@ fn rejection(missing: Visit, matches: [Match], punches: [Control]) -> Text {
   }
 
   visit_numbers = visit_numbers_by_punch(matches)
-  for index, control in punches {
+  for index, control in trail {
     if control != missing.control { continue }
     reason = match visit_numbers.get(index) {
       some(number) => "already counted for visit {number}"
@@ -136,20 +136,20 @@ fn add_row(edit text: Text, index: Size, visit: Visit, punch: Size?) {
   text.add("{requirement(visit)}\n")
 }
 
-fn uncounted_punches(matches: [Match], punches: [Control]) -> Text {
+fn uncounted_punches(matches: [Match], trail: [Control]) -> Text {
   visit_numbers = visit_numbers_by_punch(matches)
   var uncounted = List<Text>()
-  for index, control in punches {
+  for index, control in trail {
     if not visit_numbers.has(index) { uncounted.push("{index + 1} (control {control})") }
   }
 
   if uncounted.is_empty() { "" } else { "Punches not counted: {uncounted.join(", ")}\n" }
 }
 
-fn spare_punches(punches: [Control], controls: [Control]) -> Text {
+fn spare_punches(punches: [Code], trail: [Control]) -> Text {
   var listed = List<Text>()
   for index, code in punches {
-    control = controls[index]
+    control = trail[index]
     if code != control { listed.push("{index + 1} (code {code}, control {control})") }
   }
 

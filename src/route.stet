@@ -4,8 +4,12 @@ part proofs/route
 
 import ./spares { Spares }
 
-// The code of a control, as its punching unit records it.
+// A control is known by the code of its own unit.
 pub type Control = Int where it >= 0
+
+// What a unit records on a card, which is a control's own code or a spare's. A card's `punches` are
+// Codes, and its `trail` is the Controls that they stand for, as spares.stet explains.
+pub type Code = Control
 
 // Why the course asks for a visit.
 pub type Role =
@@ -55,12 +59,23 @@ pub spec fn groups_are_unbroken(visits: [Visit]) -> Bool {
   }
 }
 
-// The rules of the sport. `chosen` has the index of a punch for each of the first few visits. Each
-// is a punch at the right control, none is used twice, and they're in order except within a group.
-pub spec fn satisfies(visits: [Visit], punches: [Control], chosen: [Size]) -> Bool {
+// No group has two visits to one control.
+pub spec fn groups_have_no_repeats(visits: [Visit]) -> Bool {
+  every later in 0..visits.size {
+    every earlier in 0..later {
+      if in_one_group(visits[earlier], visits[later]) {
+        visits[earlier].control != visits[later].control
+      }
+    }
+  }
+}
+
+// `chosen` has the index of a punch for each of the first few visits. Each is a punch at the right
+// control, none is used twice, and they're in order except within a group.
+pub spec fn satisfies(visits: [Visit], trail: [Control], chosen: [Size]) -> Bool {
   chosen.size <= visits.size
     and every i in 0..chosen.size {
-      chosen[i] < punches.size and punches[chosen[i]] == visits[i].control
+      chosen[i] < trail.size and trail[chosen[i]] == visits[i].control
     }
     and every later in 0..chosen.size {
       every earlier in 0..later {
@@ -73,50 +88,50 @@ pub spec fn satisfies(visits: [Visit], punches: [Control], chosen: [Size]) -> Bo
 // Whether the punch at `at` can serve the visit at `index`, given the choices for earlier visits.
 pub spec fn can_serve(
   visits: [Visit],
-  punches: [Control],
+  trail: [Control],
   chosen: [Size],
   index: Int,
   at: Int,
 ) -> Bool {
   0 <= index < visits.size
     and index <= chosen.size
-    and 0 <= at < punches.size
-    and punches[at] == visits[index].control
+    and 0 <= at < trail.size
+    and trail[at] == visits[index].control
     and every i in 0..index {
       chosen[i] != at and (chosen[i] < at or in_one_group(visits[i], visits[index]))
     }
 }
 
 // No visit could have had an earlier punch than it was given.
-pub spec fn are_earliest(visits: [Visit], punches: [Control], chosen: [Size]) -> Bool {
+pub spec fn are_earliest(visits: [Visit], trail: [Control], chosen: [Size]) -> Bool {
   every index in 0..chosen.size {
-    every at in 0..chosen[index] { not can_serve(visits, punches, chosen, index, at) }
+    every at in 0..chosen[index] { not can_serve(visits, trail, chosen, index, at) }
   }
 }
 
 // There's no next visit, or no punch can serve it.
-pub spec fn is_stuck(visits: [Visit], punches: [Control], chosen: [Size]) -> Bool {
-  every at in 0..punches.size { not can_serve(visits, punches, chosen, chosen.size, at) }
+pub spec fn is_stuck(visits: [Visit], trail: [Control], chosen: [Size]) -> Bool {
+  every at in 0..trail.size { not can_serve(visits, trail, chosen, chosen.size, at) }
 }
 
 // Judges a run. `punches` has the code of each punch, in the order that they were made.
-pub fn Route.check(self, punches: [Control]) -> Ruling {
-  spec punched = spares.punched_controls(@spares, punches)
+pub fn Route.check(self, punches: [Code]) -> Ruling {
+  spec card_trail = spares.trail_of(@spares, punches)
   spec met = result.matches()
   spec shown = met.map(each_match => each_match.punch)
 
   // The matches are for the first visits of the route, and they keep the rules.
   claim met.size <= @visits.size and every i in 0..met.size { met[i].visit == @visits[i] }
-  claim satisfies(@visits, punched, shown)
+  claim satisfies(@visits, card_trail, shown)
 
   // Each visit gets the earliest punch that can serve it. If one is missing, each punch at its
   // control has already counted, or precedes the punch for a visit that has to come first.
-  claim are_earliest(@visits, punched, shown)
-  claim is_stuck(@visits, punched, shown)
+  claim are_earliest(@visits, card_trail, shown)
+  claim is_stuck(@visits, card_trail, shown)
 
   // No other way of reading the punches gets further along the route.
   claim every other: List<Size> {
-    if satisfies(@visits, punched, other) { other.size <= met.size }
+    if satisfies(@visits, card_trail, other) { other.size <= met.size }
   }
 
   // The run is accepted if every visit is met, and otherwise the next one is named.
@@ -132,13 +147,13 @@ pub fn Route.check(self, punches: [Control]) -> Ruling {
   claim terminates
 
   // Without spares, the card needn't be copied.
-  controls: [Control] = if @spares.is_empty() { punches } else { @spares.controls_of(punches) }
-  chosen = choose_punches(@visits, controls)
+  trail: [Control] = if @spares.is_empty() { punches } else { @spares.controls_of(punches) }
+  chosen = choose_punches(@visits, trail)
   matches = List.filled_by(chosen.size, i => Match { visit: @visits[i], punch: chosen[i] })
   prove every other: List<Size> {
-    if satisfies(@visits, controls, other) { other.size <= chosen.size }
+    if satisfies(@visits, trail, other) { other.size <= chosen.size }
   } by {
-    earliest_gets_furthest(@visits, controls, chosen, other, 0)
+    earliest_gets_furthest(@visits, trail, chosen, other, 0)
   }
 
   verdict: Verdict = if @visits.get(chosen.size) is some(missing) {
@@ -162,20 +177,20 @@ pub fn Verdict.matches(self) -> [Match] {
 
 // Gives each visit in turn the earliest punch that can serve it, and stops at a visit that has
 // none. An earlier punch leaves the most for the visits that follow, so it never has to go back.
-fn choose_punches(visits: [Visit], punches: [Control]) -> List<Size> {
+fn choose_punches(visits: [Visit], trail: [Control]) -> List<Size> {
   proved require groups_are_unbroken(visits)
-  claim satisfies(visits, punches, result)
-  claim are_earliest(visits, punches, result)
-  claim is_stuck(visits, punches, result)
+  claim satisfies(visits, trail, result)
+  claim are_earliest(visits, trail, result)
+  claim is_stuck(visits, trail, result)
 
-  var chosen = List<Size>(), is_used = List.filled(punches.size, false)
+  var chosen = List<Size>(), is_used = List.filled(trail.size, false)
   var start: Size = 0  // The first punch that is late enough for this visit.
   var end: Size = 0    // Just past the latest punch that has been chosen.
   for index, visit in visits {
     // The choices so far keep the rules, and none of them could be earlier.
-    invariant satisfies(visits, punches, chosen) and are_earliest(visits, punches, chosen)
-    invariant chosen.size == index and is_used.size == punches.size
-    invariant every at in 0..punches.size { is_used[at] == chosen.has(at) }
+    invariant satisfies(visits, trail, chosen) and are_earliest(visits, trail, chosen)
+    invariant chosen.size == index and is_used.size == trail.size
+    invariant every at in 0..trail.size { is_used[at] == chosen.has(at) }
 
     // `end` is just past all the chosen punches, and `start` past those before the latest group.
     invariant every i in 0..index { chosen[i] < end }
@@ -190,8 +205,8 @@ fn choose_punches(visits: [Visit], punches: [Control]) -> List<Size> {
 
     if index > 0 and not visit.shares_group_with(visits[index - 1]) { start = end }
 
-    punch = find_unused(punches, is_used, visit.control, start) else break
-    proof earliest_extends(visits, punches, chosen, punch)
+    punch = find_unused(trail, is_used, visit.control, start) else break
+    proof earliest_extends(visits, trail, chosen, punch)
     chosen.push(punch)
     is_used[punch] = true
     end = max(end, punch + 1)
@@ -205,9 +220,9 @@ pub fn Visit.shares_group_with(self, other: Visit) -> Bool {
   @section == other.section and @role is :free_order and other.role is :free_order
 }
 
-fn find_unused(punches: [Control], is_used: [Bool], control: Control, start: Size) -> Size? {
-  for index in start..punches.size {
-    if punches[index] == control and not is_used[index] { return index }
+fn find_unused(trail: [Control], is_used: [Bool], control: Control, start: Size) -> Size? {
+  for index in start..trail.size {
+    if trail[index] == control and not is_used[index] { return index }
   }
 
   none

@@ -7,7 +7,7 @@ fn free(section: Size, controls: [Control]) -> List<Visit> {
 }
 
 // Returns the punch for each visit that was met, and then the control that is missing, if any.
-fn outcome(visits: [Visit], punches: [Control]) -> Text {
+fn outcome(visits: [Visit], punches: [Code]) -> Text {
   route = Route(visits, Spares {})
   match route.check(punches).verdict {
     :accepted(matches) => "{matches.map(met => met.punch)}"

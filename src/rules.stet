@@ -1,46 +1,46 @@
-// Claims that rulings follow the rules of the sport for a whole course. The rules come last.
-// They're written from the spec, and don't mention routes, visits or how punches are chosen.
+// Claims about a whole course: that its rulings follow the rules of the sport, and that nobody is
+// wronged by them. The rules themselves are in spec/rules.stet.
 
-part proofs/rules
+part spec/rules, proofs/rules
 
 import ./course { Butterfly, Course, Section }
-import ./route { Control, Route, Visit }
-import ./spares { Spare, punched_controls }
+import ./route { Code, Control, Route, Visit }
+import ./spares { Spare, trail_of }
 
 // A run is accepted exactly when the runner made the course's visits in a valid order.
 pub proof fn accepts_exactly_the_valid_runs(
   race_course: Course,
   loop_orders: [List<Text>],
-  punches: [Control],
+  punches: [Code],
 ) {
   spec sections = race_course.sections
-  spec controls = punched_controls(race_course.spares, punches)
+  spec trail = trail_of(race_course.spares, punches)
 
   require course.are_valid_orders(sections, loop_orders)
 
   claim (race_course.route(loop_orders).check(punches).verdict is :accepted(_))
-    == completes_sections(sections, loop_orders, sections.size, controls)
+    == completes_sections(sections, loop_orders, sections.size, trail)
 
   // Both sides hold exactly when each of the route's visits can be given a punch.
   accepted_if_it_can_be_met(race_course.route(loop_orders), punches)
-  course_can_be_met(sections, loop_orders, sections.size, controls)
+  course_can_be_met(sections, loop_orders, sections.size, trail)
 }
 
 // A rejection never blames a section that the runner completed, or skips one that they didn't.
 pub proof fn rejects_at_the_first_incomplete_section(
   race_course: Course,
   loop_orders: [List<Text>],
-  punches: [Control],
+  punches: [Code],
 ) {
   spec sections = race_course.sections
-  spec controls = punched_controls(race_course.spares, punches)
+  spec trail = trail_of(race_course.spares, punches)
 
   require course.are_valid_orders(sections, loop_orders)
 
   claim if race_course.route(loop_orders).check(punches).verdict is :rejected(_, missing) {
     missing.section < sections.size
-      and completes_sections(sections, loop_orders, missing.section, controls)
-      and not completes_sections(sections, loop_orders, missing.section + 1, controls)
+      and completes_sections(sections, loop_orders, missing.section, trail)
+      and not completes_sections(sections, loop_orders, missing.section + 1, trail)
   }
 
   assigned = race_course.route(loop_orders)
@@ -55,8 +55,8 @@ pub proof fn rejects_at_the_first_incomplete_section(
 // One more punch, at any control and at any point of the run, never disqualifies anyone.
 pub proof fn stray_punch_does_no_harm(
   assigned: Route,
-  punches: [Control],
-  with_stray: [Control],
+  punches: [Code],
+  with_stray: [Code],
   stray: Size,
 ) {
   require stray < with_stray.size, with_stray.without(stray) == punches
@@ -67,10 +67,7 @@ pub proof fn stray_punch_does_no_harm(
   if assigned.check(punches).verdict is :accepted(matches) {
     chosen = matches.map(met => met.punch)
     moved = chosen.map(at => if at >= stray { Size.of(at + 1) else 0 } else { at })
-    is_met_by(assigned.visits, punched_controls(assigned.spares, with_stray), Reading {
-      chosen: moved,
-    })
-
+    is_met_by(assigned.visits, trail_of(assigned.spares, with_stray), Choice { chosen: moved })
     accepted_if_it_can_be_met(assigned, with_stray)
   }
 }
@@ -80,21 +77,32 @@ pub proof fn stray_punch_does_no_harm(
 pub proof fn nothing_can_be_left_out(
   race_course: Course,
   loop_orders: [List<Text>],
-  punches: [Control],
+  punches: [Code],
 ) {
-  spec controls = punched_controls(race_course.spares, punches)
+  spec trail = trail_of(race_course.spares, punches)
 
   claim if race_course.route(loop_orders) returns assigned {
     if assigned.check(punches).verdict is :accepted(_) {
-      every section in race_course.sections { has_punches_for(section, controls) }
+      every section in race_course.sections { has_punches_for(section, trail) }
     }
   }
 
   if course.are_valid_orders(race_course.sections, loop_orders) {
     accepts_exactly_the_valid_runs(race_course, loop_orders, punches)
     completed_sections_have_punches(
-      race_course.sections, loop_orders, race_course.sections.size, controls,
+      race_course.sections, loop_orders, race_course.sections.size, trail,
     )
+  }
+}
+
+// Each control was punched at some time, and a center once more than it has loops.
+pub spec fn has_punches_for(section: Section, trail: [Control]) -> Bool {
+  match section {
+    :sequence(controls) | :any_order(controls) => every control in controls { trail.has(control) }
+    :butterfly(Butterfly { center, loops }) => trail.count_of(center) > loops.size
+      and every each_loop in loops {
+        every control in each_loop.controls { trail.has(control) }
+      }
   }
 }
 
@@ -104,8 +112,8 @@ pub proof fn any_unit_will_do(
   sections: List<Section>,
   spare_units: [Spare],
   loop_orders: [List<Text>],
-  own: [Control],
-  punches: [Control],
+  own: [Code],
+  punches: [Code],
 ) {
   require punches.size == own.size,
     every i in 0..own.size {
@@ -120,7 +128,7 @@ pub proof fn any_unit_will_do(
 
   if Course(sections, spare_units) returns race_course
       and race_course.route(loop_orders) returns assigned {
-    prove punched_controls(assigned.spares, punches) == punched_controls(assigned.spares, own)
+    prove trail_of(assigned.spares, punches) == trail_of(assigned.spares, own)
   }
 }
 
@@ -129,7 +137,7 @@ pub proof fn spares_reject_nobody(
   without: Route,
   race_course: Course,
   loop_orders: [List<Text>],
-  punches: [Control],
+  punches: [Code],
 ) {
   spec sections = race_course.sections
 
@@ -146,7 +154,7 @@ pub proof fn spares_reject_nobody(
       and without.check(punches).verdict is :accepted(matches) {
     visits_are_on_course(sections, loop_orders, sections.size)
     chosen = matches.map(met => met.punch)
-    is_met_by(assigned.visits, punched_controls(assigned.spares, punches), Reading { chosen })
+    is_met_by(assigned.visits, trail_of(assigned.spares, punches), Choice { chosen })
   }
 }
 
@@ -155,7 +163,7 @@ pub proof fn spares_excuse_no_control(
   sections: List<Section>,
   spare_units: [Spare],
   loop_orders: [List<Text>],
-  punches: [Control],
+  punches: [Code],
   control: Control,
 ) {
   require course.is_on_course(sections, control)
@@ -170,7 +178,7 @@ pub proof fn spares_excuse_no_control(
 
   if Course(sections, spare_units) returns race_course {
     nothing_can_be_left_out(race_course, loop_orders, punches)
-    prove not punched_controls(race_course.spares, punches).has(control)
+    prove not trail_of(race_course.spares, punches).has(control)
   }
 }
 
@@ -183,12 +191,13 @@ pub spec fn is_spare_for(spare_units: [Spare], code: Control, control: Control) 
 pub proof fn no_visit_is_doubled(race_course: Course, loop_orders: [List<Text>]) {
   claim if race_course.route(loop_orders) returns assigned {
     moves_on_after_each(assigned.visits, race_course.sections)
-      and groups_have_no_repeats(assigned.visits)
+      and route.groups_have_no_repeats(assigned.visits)
   }
 
   required_visits_are_not_doubled(race_course.sections, loop_orders, race_course.sections.size)
 }
 
+// Two visits in a row are at different controls, unless one of them is in a group of several.
 pub spec fn moves_on_after_each(visits: [Visit], sections: [Section]) -> Bool {
   every i in 1..visits.size {
     visits[i - 1].control != visits[i].control
@@ -199,73 +208,4 @@ pub spec fn moves_on_after_each(visits: [Visit], sections: [Section]) -> Bool {
 
 pub spec fn is_in_larger_group(visit: Visit, sections: [Section]) -> Bool {
   sections.get(visit.section) is some(:any_order(controls)) and controls.size > 1
-}
-
-pub spec fn groups_have_no_repeats(visits: [Visit]) -> Bool {
-  every later in 0..visits.size {
-    every earlier in 0..later {
-      if route.in_one_group(visits[earlier], visits[later]) {
-        visits[earlier].control != visits[later].control
-      }
-    }
-  }
-}
-
-pub spec fn has_punches_for(section: Section, punches: [Control]) -> Bool {
-  match section {
-    :sequence(controls) | :any_order(controls) => every control in controls { punches.has(control) }
-    :butterfly(Butterfly { center, loops }) => punches.count_of(center) > loops.size
-      and every each_loop in loops {
-        every control in each_loop.controls { punches.has(control) }
-      }
-  }
-}
-
-// Whether the punches complete the first `count` sections. They can then be cut into one stretch
-// for each section, so no punch counts for two sections, and no section starts early.
-pub spec fn completes_sections(
-  sections: [Section],
-  loop_orders: [List<Text>],
-  count: Size,
-  punches: [Control],
-) -> Bool {
-  decreases count
-
-  if count == 0 { return true }
-  last = count - 1
-  section = sections.get(last) else return false
-  order = loop_orders.get(course.butterflies_before(sections, last)) else []
-  any cut in 0..=punches.size {
-    completes_sections(sections, loop_orders, last, punches[..cut])
-      and completes_section(section, order, punches[cut..])
-  }
-}
-
-pub spec fn completes_section(section: Section, order: [Text], punches: [Control]) -> Bool {
-  match section {
-    :sequence(controls) => punched_in_order(controls, punches)
-    :any_order(controls) => punched_in_any_order(controls, punches)
-    :butterfly(butterfly) => punched_in_order(butterfly_path(butterfly, order), punches)
-  }
-}
-
-// The center, and then each loop in the assigned order, with the center again after it.
-pub spec fn butterfly_path(butterfly: Butterfly, order: [Text]) -> [Control] {
-  [butterfly.center]
-    + order.flat_map(name => course.loop_controls(butterfly, name) + [butterfly.center])
-}
-
-// The last control was punched, and the others were punched in order before that.
-pub spec fn punched_in_order(controls: [Control], punches: [Control]) -> Bool {
-  decreases controls.size
-
-  last = controls.last() else return true
-  any at in 0..punches.size {
-    punches[at] == last and punched_in_order(controls[..controls.size - 1], punches[..at])
-  }
-}
-
-// Each control was punched at least as often as it's listed.
-pub spec fn punched_in_any_order(controls: [Control], punches: [Control]) -> Bool {
-  every control in controls { punches.count_of(control) >= controls.count_of(control) }
 }

@@ -7,7 +7,7 @@ import ./races {
   Race, at_random_units, permutations, random_card, random_race, random_runs, random_spares,
   random_valid_run, steps_of,
 }
-import ./route { Control }
+import ./route { Code, Control }
 
 // Lists every valid order of the first `count` visits.
 fn valid_orders(steps: [List<Control>], count: Int) -> List<List<Control>> {
@@ -18,7 +18,7 @@ fn valid_orders(steps: [List<Control>], count: Int) -> List<List<Control>> {
   permutations(step).flat_map(opening => endings.map(ending => opening + ending))
 }
 
-fn appears_in(order: [Control], punches: [Control]) -> Bool {
+fn appears_in(order: [Control], punches: [Code]) -> Bool {
   var found = 0
   for punch in punches {
     if order.get(found) == punch { found += 1 }
@@ -28,7 +28,7 @@ fn appears_in(order: [Control], punches: [Control]) -> Bool {
 }
 
 // Gives each visit the first punch at its control that's free, and that follows the last step.
-fn earliest_punches(steps: [List<Control>], punches: [Control]) -> List<Int> {
+fn earliest_punches(steps: [List<Control>], punches: [Code]) -> List<Int> {
   var taken = List<Int>()
   for step in steps {
     previous = taken.max() else -1
@@ -43,7 +43,7 @@ fn earliest_punches(steps: [List<Control>], punches: [Control]) -> List<Int> {
   taken
 }
 
-fn expect_ruling_like_model(race: Race, punches: [Control]) {
+fn expect_ruling_like_model(race: Race, punches: [Code]) {
   steps = steps_of(race)
   listed = steps.flat_map(step => step)
   var met = listed.size
@@ -96,8 +96,8 @@ test "a card gets the same verdict at any of its controls' units" (seed: u64) {
   spare_units = random_spares(edit rng, race)
   with_spares = Course(race.sections, spare_units).route(race.loop_orders)
   without = Course(race.sections).route(race.loop_orders)
-  for controls in random_runs(edit rng, race) {
-    expect with_spares.check(at_random_units(edit rng, spare_units, controls)).verdict
-      == without.check(controls).verdict
+  for trail in random_runs(edit rng, race) {
+    expect with_spares.check(at_random_units(edit rng, spare_units, trail)).verdict
+      == without.check(trail).verdict
   }
 }

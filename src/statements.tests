@@ -10,7 +10,7 @@ import ./races {
   random_valid_run, steps_of, with_shuffled_orders,
 }
 import ./report
-import ./route { Control }
+import ./route { Code, Control }
 import ./spares { Spare }
 
 // What the course asks for. A visit has to follow those that have a lower `step`.
@@ -52,7 +52,7 @@ fn requirements_of(race: Race) -> List<Requirement> {
 // the table, counting from 1.
 data Report { opening: List<Text>, rows: List<Text>, counted: List<Int>, last_line: Text? }
 
-fn parsed_report(race: Race, punches: [Control]) -> Report {
+fn parsed_report(race: Race, punches: [Code]) -> Report {
   text = report.explain(Course(race.sections).route(race.loop_orders).check(punches), punches)
   var paragraphs =
     text.split_text("\n\n").map(paragraph => paragraph.lines().map(line => Text(line)))
@@ -70,7 +70,7 @@ fn parsed_report(race: Race, punches: [Control]) -> Report {
   parsed
 }
 
-fn expect_true_table(shown: Report, requirements: [Requirement], punches: [Control]) {
+fn expect_true_table(shown: Report, requirements: [Requirement], punches: [Code]) {
   for index, number in shown.counted {
     Requirement { control, step, description } = requirements[index]
     expect shown.rows[index] == "{index + 1} {control} {number} {description}"
@@ -85,13 +85,13 @@ fn expect_true_table(shown: Report, requirements: [Requirement], punches: [Contr
 }
 
 // Every punch that isn't in the table is listed as not counted.
-fn uncounted_line(counted: [Int], punches: [Control]) -> Text? {
+fn uncounted_line(counted: [Int], punches: [Code]) -> Text? {
   others = List.filled_by(punches.size, at => at + 1).filter(number => not counted.has(number))
   listed = others.map(number => "{number} (control {punches[number - 1]})").join(", ")
   if others.is_empty() { none } else { "Punches not counted: {listed}" }
 }
 
-fn expect_true_rejection(shown: Report, race: Race, punches: [Control]) {
+fn expect_true_rejection(shown: Report, race: Race, punches: [Code]) {
   requirements = requirements_of(race)
   met = shown.counted.size
   Requirement { control, step, description } = requirements[met]
@@ -144,7 +144,7 @@ test "all that a report says is true of the course and the card" (seed: u64) {
 }
 
 // The reason for a missing visit at `control`. `counted` has the numbers in the table.
-fn true_reason(control: Control, punches: [Control], counted: [Int]) -> Text {
+fn true_reason(control: Control, punches: [Code], counted: [Int]) -> Text {
   numbers =
     List.filled_by(punches.size, at => at + 1).filter(number => punches[number - 1] == control)
   listed = numbers.filter(number => not counted.has(number) and not numbers.has(number - 1))
@@ -157,7 +157,7 @@ fn true_reason(control: Control, punches: [Control], counted: [Int]) -> Text {
 
 // Returns the lines about loop order, after checking that the card is accepted under what they
 // show.
-fn true_order_lines(opening: Str, race: Race, punches: [Control]) -> List<Text> {
+fn true_order_lines(opening: Str, race: Race, punches: [Code]) -> List<Text> {
   var lines = List<Text>(), orders = List<List<Text>>()
   for index, section in race.sections {
     if section is not :butterfly(_) { continue }
@@ -192,7 +192,7 @@ fn untried_lines(race: Race) -> List<Text> {
   lines
 }
 
-fn expect_true_account(text: Str, race: Race, punches: [Control]) {
+fn expect_true_account(text: Str, race: Race, punches: [Code]) {
   requirements = requirements_of(race)
   paragraphs = text.split_text("\n\n").list()
   rows = paragraphs[1].lines()[1..].map(row => row.words().list())
@@ -256,7 +256,7 @@ test "an account is never silent about loop order, if that was the only mistake"
 }
 
 // What follows a report, for the punches that have a spare's code.
-fn spares_ending(spare_units: [Spare], punches: [Control]) -> Text {
+fn spares_ending(spare_units: [Spare], punches: [Code]) -> Text {
   var listed = List<Text>()
   for index, code in punches {
     spare = spare_units.first_where(unit => unit.code == code) else continue
@@ -271,16 +271,16 @@ test "a report reads as if no spare was punched, and then lists each that was" (
   race = random_race(edit rng)
   spare_units = random_spares(edit rng, race)
   (with_spares, without) = (Course(race.sections, spare_units), Course(race.sections))
-  for controls in random_runs(edit rng, race) {
-    punches = at_random_units(edit rng, spare_units, controls)
+  for trail in random_runs(edit rng, race) {
+    punches = at_random_units(edit rng, spare_units, trail)
     ending = spares_ending(spare_units, punches)
 
     ruling = with_spares.route(race.loop_orders).check(punches)
     expect report.explain(ruling, punches)
-      == report.explain(without.route(race.loop_orders).check(controls), controls) + ending
+      == report.explain(without.route(race.loop_orders).check(trail), trail) + ending
 
     full = account.account_for(with_spares, race.loop_orders, punches)
-    plain = account.account_for(without, race.loop_orders, controls)
-    expect report.explain_account(full, punches) == report.explain_account(plain, controls) + ending
+    plain = account.account_for(without, race.loop_orders, trail)
+    expect report.explain_account(full, punches) == report.explain_account(plain, trail) + ending
   }
 }

@@ -4,8 +4,8 @@ part of course
 
 pub type SpareFlaw =
   | unknown_control(control: Control)
-  | code_on_course(code: Control)                // It's the code of another control's own unit.
-  | code_taken(code: Control, control: Control)  // An earlier spare gives it to this other control.
+  | code_on_course(code: Code)                // It's the code of another control's own unit.
+  | code_taken(code: Code, control: Control)  // An earlier spare gives it to this other control.
 
 SpareFlaw is Shown {
   fn text(self) -> Text {
@@ -31,7 +31,7 @@ fn spares_for(sections: [Section], spare_units: [Spare]) -> Spares fails CourseE
   if spare_units.is_empty() { return Spares {} }
 
   on_course = Set.of(sections.flat_map(section => section.controls()))
-  var by_code = Map<Control, Control>()
+  var by_code = Map<Code, Control>()
   for index, Spare { code, control } in spare_units {
     invariant holds_exactly(by_code, spare_units[..index])
     invariant every earlier in 0..index { is_valid_spare_at(sections, spare_units, earlier) }

@@ -32,32 +32,32 @@ spec fn has_no_repeats(stage: [Visit]) -> Bool {
   }
 }
 
-spec fn is_first_punch(punches: [Control], control: Control, start: Size, first: Size) -> Bool {
-  first <= punches.size
-    and (first == punches.size or (start <= first and punches[first] == control))
-    and every at in start..first { punches[at] != control }
+spec fn is_first_punch(trail: [Control], control: Control, start: Size, first: Size) -> Bool {
+  first <= trail.size
+    and (first == trail.size or (start <= first and trail[first] == control))
+    and every at in start..first { trail[at] != control }
 }
 
-spec fn is_punched_between(punches: [Control], control: Control, start: Int, end: Int) -> Bool {
-  any at in 0..punches.size { start <= at < end and punches[at] == control }
+spec fn is_punched_between(trail: [Control], control: Control, start: Int, end: Int) -> Bool {
+  any at in 0..trail.size { start <= at < end and trail[at] == control }
 }
 
 // How many of a stage's visits are met by the punches from `start` up to `end`.
-spec fn met_between(stage: [Visit], punches: [Control], start: Int, end: Int) -> Int {
+spec fn met_between(stage: [Visit], trail: [Control], start: Int, end: Int) -> Int {
   claim if end <= start { result == 0 }
 
-  stage.count(visit => is_punched_between(punches, visit.control, start, end))
+  stage.count(visit => is_punched_between(trail, visit.control, start, end))
 }
 
 // Of all the stretches that begin at `start`, the best gives this score.
-spec fn is_score(stage: [Visit], punches: [Control], later: [Int], start: Int, score: Int) -> Bool {
-  later.size == punches.size + 1
-    and 0 <= start <= punches.size
-    and every end in start..punches.size + 1 {
-      met_between(stage, punches, start, end) + later[end] <= score
+spec fn is_score(stage: [Visit], trail: [Control], later: [Int], start: Int, score: Int) -> Bool {
+  later.size == trail.size + 1
+    and 0 <= start <= trail.size
+    and every end in start..trail.size + 1 {
+      met_between(stage, trail, start, end) + later[end] <= score
     }
-    and any end in start..punches.size + 1 {
-      met_between(stage, punches, start, end) + later[end] == score
+    and any end in start..trail.size + 1 {
+      met_between(stage, trail, start, end) + later[end] == score
     }
 }
 
@@ -67,16 +67,16 @@ spec fn never_rises(scores: [Int]) -> Bool {
   }
 }
 
-spec fn are_scores(stage: [Visit], punches: [Control], later: [Int], scores: [Int]) -> Bool {
-  scores.size == punches.size + 1
+spec fn are_scores(stage: [Visit], trail: [Control], later: [Int], scores: [Int]) -> Bool {
+  scores.size == trail.size + 1
     and never_rises(scores)
-    and every start in 0..scores.size { is_score(stage, punches, later, start, scores[start]) }
+    and every start in 0..scores.size { is_score(stage, trail, later, start, scores[start]) }
 }
 
 // The scores are right for the stages from `first` on.
 spec fn are_scores_from(
   visits: [Visit],
-  punches: [Control],
+  trail: [Control],
   bounds: [Size],
   scores: [List<Int>],
   first: Int,
@@ -84,68 +84,63 @@ spec fn are_scores_from(
   are_stage_bounds(visits, bounds)
     and 0 <= first < scores.size
     and scores.size == bounds.size
-    and scores[scores.size - 1].size == punches.size + 1
+    and scores[scores.size - 1].size == trail.size + 1
     and every score in scores[scores.size - 1] { score == 0 }
     and every stage in first..scores.size - 1 {
-      are_scores(
-        visits[bounds[stage]..bounds[stage + 1]],
-        punches,
-        scores[stage + 1],
-        scores[stage],
-      )
+      are_scores(visits[bounds[stage]..bounds[stage + 1]], trail, scores[stage + 1], scores[stage])
     }
 }
 
 // One more punch at the front of a stretch meets one more visit, if the stage has its control and
 // the stretch didn't.
-proof fn stretch_grows(stage: [Visit], punches: [Control], start: Int, end: Int) {
-  require has_no_repeats(stage), 0 <= start < punches.size
-  claim met_between(stage, punches, start, end)
-    == met_between(stage, punches, start + 1, end) + Int(
+proof fn stretch_grows(stage: [Visit], trail: [Control], start: Int, end: Int) {
+  require has_no_repeats(stage), 0 <= start < trail.size
+  claim met_between(stage, trail, start, end)
+    == met_between(stage, trail, start + 1, end) + Int(
       start < end
-        and stage.any(visit => visit.control == punches[start])
-        and not is_punched_between(punches, punches[start], start + 1, end)
+        and stage.any(visit => visit.control == trail[start])
+        and not is_punched_between(trail, trail[start], start + 1, end)
     )
   decreases stage.size
 
-  if stage.size > 0 { stretch_grows(stage[..stage.size - 1], punches, start, end) }
+  if stage.size > 0 { stretch_grows(stage[..stage.size - 1], trail, start, end) }
 }
 
-proof fn firsts_count(stage: [Visit], punches: [Control], firsts: [Size], start: Size, end: Int) {
-  require firsts.size == stage.size, end <= punches.size
-  require every i in 0..stage.size { is_first_punch(punches, stage[i].control, start, firsts[i]) }
-  claim firsts.count(first => first < end) == met_between(stage, punches, start, end)
+proof fn firsts_count(stage: [Visit], trail: [Control], firsts: [Size], start: Size, end: Int) {
+  require firsts.size == stage.size, end <= trail.size
+  require every i in 0..stage.size { is_first_punch(trail, stage[i].control, start, firsts[i]) }
+  claim firsts.count(first => first < end) == met_between(stage, trail, start, end)
   decreases stage.size
 
   if stage.size > 0 {
-    firsts_count(stage[..stage.size - 1], punches, firsts[..stage.size - 1], start, end)
+    firsts_count(stage[..stage.size - 1], trail, firsts[..stage.size - 1], start, end)
   }
 }
 
 proof fn stage_extends(
   visits: [Visit],
-  punches: [Control],
+  trail: [Control],
   from: Int,
   to: Int,
   reading: [Size?],
   chosen: [Size?],
   start: Int,
 ) {
-  require is_stage(visits, from, to), rules.groups_have_no_repeats(visits)
-  require is_valid_reading(visits[..from], punches, reading), are_before(reading, start)
+  require is_stage(visits, from, to), route.groups_have_no_repeats(visits)
+  require is_valid_reading(visits[..from], trail, reading), are_before(reading, start)
   require chosen.size == to - from,
     every i in 0..chosen.size {
       if chosen[i] is some(at) {
-        start <= at < punches.size and punches[at] == visits[from + i].control
+        start <= at < trail.size and trail[at] == visits[from + i].control
       }
     }
 
-  claim is_valid_reading(visits[..to], punches, reading + chosen)
+  claim is_valid_reading(visits[..to], trail, reading + chosen)
 }
 
 proof fn stretch_meets_enough(
   stage: [Visit],
-  punches: [Control],
+  trail: [Control],
   chosen: [Size?],
   start: Int,
   end: Int,
@@ -153,15 +148,15 @@ proof fn stretch_meets_enough(
   require chosen.size == stage.size,
     every i in 0..chosen.size {
       if chosen[i] is some(at) {
-        start <= at < end and at < punches.size and punches[at] == stage[i].control
+        start <= at < end and at < trail.size and trail[at] == stage[i].control
       }
     }
 
-  claim met_in(chosen) <= met_between(stage, punches, start, end)
+  claim met_in(chosen) <= met_between(stage, trail, start, end)
   decreases stage.size
 
   if stage.size > 0 {
-    stretch_meets_enough(stage[..stage.size - 1], punches, chosen[..stage.size - 1], start, end)
+    stretch_meets_enough(stage[..stage.size - 1], trail, chosen[..stage.size - 1], start, end)
   }
 }
 
@@ -178,16 +173,15 @@ spec fn just_past(chosen: [Size?], start: Int) -> Int {
 // the rest of the card to the later stages. The score is the best over all such stretches.
 proof fn no_reading_beats_scores(
   visits: [Visit],
-  punches: [Control],
+  trail: [Control],
   bounds: [Size],
   scores: [List<Int>],
   other: [Size?],
   stage: Int,
   start: Int,
 ) {
-  require are_scores_from(visits, punches, bounds, scores, 0),
-    is_valid_reading(visits, punches, other)
-  require 0 <= stage < bounds.size, 0 <= start <= punches.size, bounds[stage] <= other.size
+  require are_scores_from(visits, trail, bounds, scores, 0), is_valid_reading(visits, trail, other)
+  require 0 <= stage < bounds.size, 0 <= start <= trail.size, bounds[stage] <= other.size
   require every i in bounds[stage]..other.size {
     if other[i] is some(at) { at >= start }
   }
@@ -200,7 +194,7 @@ proof fn no_reading_beats_scores(
     to = bounds[stage + 1]
     end = just_past(other[from..to], start)
 
-    stretch_meets_enough(visits[from..to], punches, other[from..to], start, end)
-    no_reading_beats_scores(visits, punches, bounds, scores, other, stage + 1, end)
+    stretch_meets_enough(visits[from..to], trail, other[from..to], start, end)
+    no_reading_beats_scores(visits, trail, bounds, scores, other, stage + 1, end)
   }
 }

@@ -2,26 +2,26 @@
 
 part of rules
 
-// The index of a punch for each visit.
-spec data Reading { chosen: List<Size> }
+// The index of a punch for each visit. Unlike a `Reading`, it leaves no visit missing.
+spec data Choice { chosen: List<Size> }
 
-spec fn meets_all(visits: [Visit], punches: [Control], chosen: [Size]) -> Bool {
-  chosen.size == visits.size and route.satisfies(visits, punches, chosen)
+spec fn meets_all(visits: [Visit], trail: [Control], chosen: [Size]) -> Bool {
+  chosen.size == visits.size and route.satisfies(visits, trail, chosen)
 }
 
-spec fn can_be_met(visits: [Visit], punches: [Control]) -> Bool {
+spec fn can_be_met(visits: [Visit], trail: [Control]) -> Bool {
   opaque
-  any reading: Reading { meets_all(visits, punches, reading.chosen) }
+  any choice: Choice { meets_all(visits, trail, choice.chosen) }
 }
 
-proof fn is_met_by(visits: [Visit], punches: [Control], reading: Reading) {
-  require meets_all(visits, punches, reading.chosen)
-  claim can_be_met(visits, punches)
+proof fn is_met_by(visits: [Visit], trail: [Control], choice: Choice) {
+  require meets_all(visits, trail, choice.chosen)
+  claim can_be_met(visits, trail)
 }
 
-proof fn accepted_if_it_can_be_met(assigned: Route, punches: [Control]) {
+proof fn accepted_if_it_can_be_met(assigned: Route, punches: [Code]) {
   claim (assigned.check(punches).verdict is :accepted(_))
-    == can_be_met(assigned.visits, punched_controls(assigned.spares, punches))
+    == can_be_met(assigned.visits, trail_of(assigned.spares, punches))
 }
 
 // Takes the sections off the end one at a time, and cuts the punches where each one begins.
@@ -29,15 +29,15 @@ proof fn course_can_be_met(
   sections: [Section],
   loop_orders: [List<Text>],
   count: Size,
-  punches: [Control],
+  trail: [Control],
 ) {
-  require count <= sections.size, punches.size <= Size.max_items()
-  claim can_be_met(course.required_visits(sections, loop_orders, count), punches)
-    == completes_sections(sections, loop_orders, count, punches)
+  require count <= sections.size, trail.size <= Size.max_items()
+  claim can_be_met(course.required_visits(sections, loop_orders, count), trail)
+    == completes_sections(sections, loop_orders, count, trail)
   decreases count
 
   if count == 0 {
-    is_met_by([], punches, Reading { chosen: [] })
+    is_met_by([], trail, Choice { chosen: [] })
   } else {
     last = count - 1
     order = loop_orders.get(course.butterflies_before(sections, last)) else []
@@ -45,15 +45,15 @@ proof fn course_can_be_met(
     second = course.section_visits(sections[last], last, order)
     visits_are_in_their_sections(sections, loop_orders, last)
     section_owns_its_visits(sections[last], last, order)
-    can_be_met_in_turn(first, second, punches)
-    prove every cut in 0..=punches.size {
-      can_be_met(first, punches[..cut])
-          == completes_sections(sections, loop_orders, last, punches[..cut])
-        and can_be_met(second, punches[cut..])
-          == completes_section(sections[last], order, punches[cut..])
+    can_be_met_in_turn(first, second, trail)
+    prove every cut in 0..=trail.size {
+      can_be_met(first, trail[..cut])
+          == completes_sections(sections, loop_orders, last, trail[..cut])
+        and can_be_met(second, trail[cut..])
+          == completes_section(sections[last], order, trail[cut..])
     } by {
-      course_can_be_met(sections, loop_orders, last, punches[..cut])
-      section_can_be_met(sections[last], last, order, punches[cut..])
+      course_can_be_met(sections, loop_orders, last, trail[..cut])
+      section_can_be_met(sections[last], last, order, trail[cut..])
     }
   }
 }
@@ -77,20 +77,20 @@ proof fn visits_are_in_their_sections(sections: [Section], loop_orders: [List<Te
   }
 }
 
-proof fn section_can_be_met(section: Section, index: Size, order: [Text], punches: [Control]) {
-  require punches.size <= Size.max_items()
-  claim can_be_met(course.section_visits(section, index, order), punches)
-    == completes_section(section, order, punches)
+proof fn section_can_be_met(section: Section, index: Size, order: [Text], trail: [Control]) {
+  require trail.size <= Size.max_items()
+  claim can_be_met(course.section_visits(section, index, order), trail)
+    == completes_section(section, order, trail)
 
   visits = course.section_visits(section, index, order)
   match section {
-    :sequence(controls) => fixed_order_can_be_met(visits, controls, punches)
-    :any_order(controls) => group_can_be_met(visits, controls, punches)
+    :sequence(controls) => fixed_order_can_be_met(visits, controls, trail)
+    :any_order(controls) => group_can_be_met(visits, controls, trail)
     :butterfly(butterfly) => {
       butterfly_visits_follow_path(butterfly, index, order)
 
       // A butterfly is one long sequence.
-      fixed_order_can_be_met(visits, butterfly_path(butterfly, order), punches)
+      fixed_order_can_be_met(visits, butterfly_path(butterfly, order), trail)
     }
   }
 }
@@ -101,62 +101,61 @@ proof fn butterfly_visits_follow_path(butterfly: Butterfly, index: Size, order: 
 }
 
 // Two lists of visits that share no group are met by two stretches of the punches.
-proof fn can_be_met_in_turn(first: [Visit], second: [Visit], punches: [Control]) {
-  require punches.size <= Size.max_items()
+proof fn can_be_met_in_turn(first: [Visit], second: [Visit], trail: [Control]) {
+  require trail.size <= Size.max_items()
   require every a in first {
     every b in second { not route.in_one_group(a, b) }
   }
 
-  claim can_be_met(first + second, punches) == any cut in 0..=punches.size {
-    can_be_met(first, punches[..cut]) and can_be_met(second, punches[cut..])
+  claim can_be_met(first + second, trail) == any cut in 0..=trail.size {
+    can_be_met(first, trail[..cut]) and can_be_met(second, trail[cut..])
   }
 
-  prove every reading: Reading {
-    if meets_all(first + second, punches, reading.chosen) {
-      any cut in 0..=punches.size {
-        can_be_met(first, punches[..cut]) and can_be_met(second, punches[cut..])
+  prove every choice: Choice {
+    if meets_all(first + second, trail, choice.chosen) {
+      any cut in 0..=trail.size {
+        can_be_met(first, trail[..cut]) and can_be_met(second, trail[cut..])
       }
     }
   } by {
-    reading_splits(first, second, punches, reading.chosen)
+    choice_splits(first, second, trail, choice.chosen)
   }
 
-  prove every cut in 0..=punches.size {
-    if can_be_met(first, punches[..cut]) and can_be_met(second, punches[cut..]) {
-      can_be_met(first + second, punches)
+  prove every cut in 0..=trail.size {
+    if can_be_met(first, trail[..cut]) and can_be_met(second, trail[cut..]) {
+      can_be_met(first + second, trail)
     }
   } by {
-    prove every a: Reading {
-      every b: Reading {
-        if meets_all(first, punches[..cut], a.chosen)
-            and meets_all(second, punches[cut..], b.chosen) {
-          can_be_met(first + second, punches)
+    prove every a: Choice {
+      every b: Choice {
+        if meets_all(first, trail[..cut], a.chosen) and meets_all(second, trail[cut..], b.chosen) {
+          can_be_met(first + second, trail)
         }
       }
     } by {
-      readings_join(first, second, punches, cut, a.chosen, b.chosen)
+      choices_join(first, second, trail, cut, a.chosen, b.chosen)
     }
   }
 }
 
 // The cut comes just after the latest punch for the first list.
-proof fn reading_splits(first: [Visit], second: [Visit], punches: [Control], chosen: [Size]) {
+proof fn choice_splits(first: [Visit], second: [Visit], trail: [Control], chosen: [Size]) {
   require every a in first {
     every b in second { not route.in_one_group(a, b) }
   }
 
-  require meets_all(first + second, punches, chosen)
-  claim any cut in 0..=punches.size {
-    can_be_met(first, punches[..cut]) and can_be_met(second, punches[cut..])
+  require meets_all(first + second, trail, chosen)
+  claim any cut in 0..=trail.size {
+    can_be_met(first, trail[..cut]) and can_be_met(second, trail[cut..])
   }
 
   early = chosen[..first.size]
   late = chosen[first.size..]
   cut = just_past(early)
-  prove cut <= punches.size
+  prove cut <= trail.size
   prove every at in late { at >= cut }
-  is_met_by(first, punches[..cut], Reading { chosen: early })
-  is_met_by(second, punches[cut..], Reading { chosen: late.map(at => Size.of(at - cut) else 0) })
+  is_met_by(first, trail[..cut], Choice { chosen: early })
+  is_met_by(second, trail[cut..], Choice { chosen: late.map(at => Size.of(at - cut) else 0) })
 }
 
 spec fn just_past(chosen: [Size]) -> Int {
@@ -167,141 +166,139 @@ spec fn just_past(chosen: [Size]) -> Int {
   max(just_past(chosen[..chosen.size - 1]), last + 1)
 }
 
-proof fn readings_join(
+proof fn choices_join(
   first: [Visit],
   second: [Visit],
-  punches: [Control],
+  trail: [Control],
   cut: Int,
   early: [Size],
   late: [Size],
 ) {
-  require 0 <= cut <= punches.size <= Size.max_items()
-  require meets_all(first, punches[..cut], early), meets_all(second, punches[cut..], late)
-  claim can_be_met(first + second, punches)
+  require 0 <= cut <= trail.size <= Size.max_items()
+  require meets_all(first, trail[..cut], early), meets_all(second, trail[cut..], late)
+  claim can_be_met(first + second, trail)
 
-  is_met_by(first + second, punches, Reading {
+  is_met_by(first + second, trail, Choice {
     chosen: early + late.map(at => Size.of(at + cut) else 0),
   })
 }
 
-proof fn fixed_order_can_be_met(visits: [Visit], controls: [Control], punches: [Control]) {
-  require punches.size <= Size.max_items()
+proof fn fixed_order_can_be_met(visits: [Visit], controls: [Control], trail: [Control]) {
+  require trail.size <= Size.max_items()
   require visits.map(visit => visit.control) == controls,
     every visit in visits { visit.role is not :free_order }
-  claim can_be_met(visits, punches) == punched_in_order(controls, punches)
+  claim can_be_met(visits, trail) == punched_in_order(controls, trail)
   decreases visits.size
 
   if visits.is_empty() {
-    is_met_by(visits, punches, Reading { chosen: [] })
+    is_met_by(visits, trail, Choice { chosen: [] })
   } else {
     last = visits.size - 1
-    prove every at in 0..punches.size {
-      can_be_met(visits[..last], punches[..at]) == punched_in_order(controls[..last], punches[..at])
+    prove every at in 0..trail.size {
+      can_be_met(visits[..last], trail[..at]) == punched_in_order(controls[..last], trail[..at])
     } by {
-      fixed_order_can_be_met(visits[..last], controls[..last], punches[..at])
+      fixed_order_can_be_met(visits[..last], controls[..last], trail[..at])
     }
 
-    prove every reading: Reading {
-      if meets_all(visits, punches, reading.chosen) { punched_in_order(controls, punches) }
+    prove every choice: Choice {
+      if meets_all(visits, trail, choice.chosen) { punched_in_order(controls, trail) }
     } by {
-      is_met_by(visits[..last], punches[..reading.chosen[last]], Reading {
-        chosen: reading.chosen[..last],
+      is_met_by(visits[..last], trail[..choice.chosen[last]], Choice {
+        chosen: choice.chosen[..last],
       })
     }
 
-    prove every at in 0..punches.size {
-      if punches[at] == controls[last] and can_be_met(visits[..last], punches[..at]) {
-        can_be_met(visits, punches)
+    prove every at in 0..trail.size {
+      if trail[at] == controls[last] and can_be_met(visits[..last], trail[..at]) {
+        can_be_met(visits, trail)
       }
     } by {
-      prove every reading: Reading {
-        if meets_all(visits[..last], punches[..at], reading.chosen) { can_be_met(visits, punches) }
+      prove every choice: Choice {
+        if meets_all(visits[..last], trail[..at], choice.chosen) { can_be_met(visits, trail) }
       } by {
-        is_met_by(visits, punches, Reading { chosen: reading.chosen + [at] })
+        is_met_by(visits, trail, Choice { chosen: choice.chosen + [at] })
       }
     }
   }
 }
 
 // Takes away the group's last visit, along with one punch at its control.
-proof fn group_can_be_met(visits: [Visit], controls: [Control], punches: [Control]) {
-  require punches.size <= Size.max_items()
+proof fn group_can_be_met(visits: [Visit], controls: [Control], trail: [Control]) {
+  require trail.size <= Size.max_items()
   require visits.map(visit => visit.control) == controls
   require every a in visits {
     every b in visits { route.in_one_group(a, b) }
   }
 
-  claim can_be_met(visits, punches) == punched_in_any_order(controls, punches)
+  claim can_be_met(visits, trail) == punched_in_any_order(controls, trail)
   decreases visits.size
 
   if visits.is_empty() {
-    is_met_by(visits, punches, Reading { chosen: [] })
+    is_met_by(visits, trail, Choice { chosen: [] })
   } else {
     last = visits.size - 1
-    prove every at in 0..punches.size {
-      if punches[at] == controls[last] {
-        can_be_met(visits[..last], punches.without(at)) == punched_in_any_order(controls, punches)
+    prove every at in 0..trail.size {
+      if trail[at] == controls[last] {
+        can_be_met(visits[..last], trail.without(at)) == punched_in_any_order(controls, trail)
       }
     } by {
-      group_can_be_met(visits[..last], controls[..last], punches.without(at))
-      counts_drop_together(controls, punches, at)
+      group_can_be_met(visits[..last], controls[..last], trail.without(at))
+      counts_drop_together(controls, trail, at)
     }
 
-    prove every reading: Reading {
-      if meets_all(visits, punches, reading.chosen) { punched_in_any_order(controls, punches) }
+    prove every choice: Choice {
+      if meets_all(visits, trail, choice.chosen) { punched_in_any_order(controls, trail) }
     } by {
-      reading_shrinks(visits, punches, reading.chosen)
+      choice_shrinks(visits, trail, choice.chosen)
     }
 
-    if punched_in_any_order(controls, punches) {
+    if punched_in_any_order(controls, trail) {
       count_of_positive(controls, controls[last])
-      count_of_positive(punches, controls[last])
-      at = punches.find_where(punch => punch == controls[last]) else return
-      prove can_be_met(visits[..last], punches.without(at))
-      prove every reading: Reading {
-        if meets_all(visits[..last], punches.without(at), reading.chosen) {
-          can_be_met(visits, punches)
-        }
+      count_of_positive(trail, controls[last])
+      at = trail.find_where(punch => punch == controls[last]) else return
+      prove can_be_met(visits[..last], trail.without(at))
+      prove every choice: Choice {
+        if meets_all(visits[..last], trail.without(at), choice.chosen) { can_be_met(visits, trail) }
       } by {
-        reading_grows(visits, punches, reading.chosen, at)
+        choice_grows(visits, trail, choice.chosen, at)
       }
     }
   }
 }
 
-proof fn counts_drop_together(controls: [Control], punches: [Control], at: Int) {
-  require controls.size > 0, 0 <= at < punches.size, punches[at] == controls[controls.size - 1]
-  claim punched_in_any_order(controls[..controls.size - 1], punches.without(at))
-    == punched_in_any_order(controls, punches)
+proof fn counts_drop_together(controls: [Control], trail: [Control], at: Int) {
+  require controls.size > 0, 0 <= at < trail.size, trail[at] == controls[controls.size - 1]
+  claim punched_in_any_order(controls[..controls.size - 1], trail.without(at))
+    == punched_in_any_order(controls, trail)
 
   rest = controls[..controls.size - 1]
   prove every control in controls {
-    punches.count_of(control) - punches.without(at).count_of(control)
+    trail.count_of(control) - trail.without(at).count_of(control)
       == controls.count_of(control) - rest.count_of(control)
   }
 }
 
-proof fn reading_shrinks(visits: [Visit], punches: [Control], chosen: [Size]) {
-  require visits.size > 0, meets_all(visits, punches, chosen)
-  claim can_be_met(visits[..visits.size - 1], punches.without(chosen[visits.size - 1]))
+proof fn choice_shrinks(visits: [Visit], trail: [Control], chosen: [Size]) {
+  require visits.size > 0, meets_all(visits, trail, chosen)
+  claim can_be_met(visits[..visits.size - 1], trail.without(chosen[visits.size - 1]))
 
   last = visits.size - 1
   moved = chosen[..last].map(at => if at > chosen[last] { Size.of(at - 1) else 0 } else { at })
-  is_met_by(visits[..last], punches.without(chosen[last]), Reading { chosen: moved })
+  is_met_by(visits[..last], trail.without(chosen[last]), Choice { chosen: moved })
 }
 
-proof fn reading_grows(visits: [Visit], punches: [Control], chosen: [Size], punch: Size) {
-  require visits.size > 0, punch < punches.size <= Size.max_items()
+proof fn choice_grows(visits: [Visit], trail: [Control], chosen: [Size], punch: Size) {
+  require visits.size > 0, punch < trail.size <= Size.max_items()
   require every a in visits {
     every b in visits { route.in_one_group(a, b) }
   }
 
-  require punches[punch] == visits[visits.size - 1].control
-  require meets_all(visits[..visits.size - 1], punches.without(punch), chosen)
-  claim can_be_met(visits, punches)
+  require trail[punch] == visits[visits.size - 1].control
+  require meets_all(visits[..visits.size - 1], trail.without(punch), chosen)
+  claim can_be_met(visits, trail)
 
   moved = chosen.map(at => if at >= punch { Size.of(at + 1) else 0 } else { at })
-  is_met_by(visits, punches, Reading { chosen: moved + [punch] })
+  is_met_by(visits, trail, Choice { chosen: moved + [punch] })
 }
 
 // The first `count` sections are complete exactly when the ruling gets past all their visits.
@@ -310,31 +307,29 @@ proof fn sections_met_by_ruling(
   loop_orders: [List<Text>],
   assigned: Route,
   count: Size,
-  punches: [Control],
+  punches: [Code],
 ) {
-  spec controls = punched_controls(assigned.spares, punches)
+  spec trail = trail_of(assigned.spares, punches)
 
   require count <= sections.size,
     assigned.visits == course.required_visits(sections, loop_orders, sections.size)
 
   claim if assigned.check(punches).verdict is :rejected(_, missing) {
-    completes_sections(sections, loop_orders, count, controls) == (count <= missing.section)
+    completes_sections(sections, loop_orders, count, trail) == (count <= missing.section)
   }
 
   opening = course.required_visits(sections, loop_orders, count)
-  course_can_be_met(sections, loop_orders, count, controls)
+  course_can_be_met(sections, loop_orders, count, trail)
   visits_are_in_their_sections(sections, loop_orders, count)
   earlier_sections_come_first(sections, loop_orders, count, sections.size)
   if assigned.check(punches).verdict is :rejected(matches, missing) {
     prove (opening.size <= matches.size) == (count <= missing.section)
     if opening.size <= matches.size {
-      is_met_by(opening, controls, Reading {
-        chosen: matches.map(met => met.punch)[..opening.size],
-      })
+      is_met_by(opening, trail, Choice { chosen: matches.map(met => met.punch)[..opening.size] })
     } else {
-      prove every reading: Reading { not meets_all(opening, controls, reading.chosen) } by {
-        if meets_all(opening, controls, reading.chosen) {
-          prove route.satisfies(assigned.visits, controls, reading.chosen)
+      prove every choice: Choice { not meets_all(opening, trail, choice.chosen) } by {
+        if meets_all(opening, trail, choice.chosen) {
+          prove route.satisfies(assigned.visits, trail, choice.chosen)
         }
       }
     }
@@ -368,12 +363,12 @@ proof fn completed_sections_have_punches(
   sections: [Section],
   loop_orders: [List<Text>],
   count: Size,
-  punches: [Control],
+  trail: [Control],
 ) {
   require count <= sections.size
   require course.is_valid_course(sections), course.are_valid_orders(sections, loop_orders)
-  claim if completes_sections(sections, loop_orders, count, punches) {
-    every i in 0..count { has_punches_for(sections[i], punches) }
+  claim if completes_sections(sections, loop_orders, count, trail) {
+    every i in 0..count { has_punches_for(sections[i], trail) }
   }
 
   decreases count
@@ -381,35 +376,35 @@ proof fn completed_sections_have_punches(
   if count > 0 {
     last = count - 1
     order = loop_orders.get(course.butterflies_before(sections, last)) else []
-    prove every cut in 0..=punches.size {
-      if completes_sections(sections, loop_orders, last, punches[..cut])
-          and completes_section(sections[last], order, punches[cut..]) {
-        every i in 0..count { has_punches_for(sections[i], punches) }
+    prove every cut in 0..=trail.size {
+      if completes_sections(sections, loop_orders, last, trail[..cut])
+          and completes_section(sections[last], order, trail[cut..]) {
+        every i in 0..count { has_punches_for(sections[i], trail) }
       }
     } by {
-      completed_sections_have_punches(sections, loop_orders, last, punches[..cut])
-      completed_section_has_punches(sections[last], order, punches[cut..])
-      prove every i in 0..count { has_punches_for(sections[i], punches) } by {
-        stretch_has_punches(sections[i], punches, cut)
+      completed_sections_have_punches(sections, loop_orders, last, trail[..cut])
+      completed_section_has_punches(sections[last], order, trail[cut..])
+      prove every i in 0..count { has_punches_for(sections[i], trail) } by {
+        stretch_has_punches(sections[i], trail, cut)
       }
     }
   }
 }
 
-proof fn stretch_has_punches(section: Section, punches: [Control], cut: Int) {
-  require 0 <= cut <= punches.size
-  require has_punches_for(section, punches[..cut]) or has_punches_for(section, punches[cut..])
-  claim has_punches_for(section, punches)
+proof fn stretch_has_punches(section: Section, trail: [Control], cut: Int) {
+  require 0 <= cut <= trail.size
+  require has_punches_for(section, trail[..cut]) or has_punches_for(section, trail[cut..])
+  claim has_punches_for(section, trail)
 }
 
-proof fn completed_section_has_punches(section: Section, order: [Text], punches: [Control]) {
-  require course.is_valid_section(section), completes_section(section, order, punches)
+proof fn completed_section_has_punches(section: Section, order: [Text], trail: [Control]) {
+  require course.is_valid_section(section), completes_section(section, order, trail)
   require if section is :butterfly(butterfly) { course.is_valid_order(butterfly, order) }
-  claim has_punches_for(section, punches)
+  claim has_punches_for(section, trail)
 
   match section {
-    :sequence(controls) => prove every control in controls { punches.has(control) } by {
-      in_order_has_counts(controls, punches, control)
+    :sequence(controls) => prove every control in controls { trail.has(control) } by {
+      in_order_has_counts(controls, trail, control)
     }
     :any_order(_) => {}
     :butterfly(butterfly) => {
@@ -417,29 +412,29 @@ proof fn completed_section_has_punches(section: Section, order: [Text], punches:
       path_covers_butterfly(butterfly, order)
 
       // The punches have the center, and every other control, as often as the path does.
-      in_order_has_counts(path, punches, butterfly.center)
-      prove every control in path { punches.has(control) } by {
-        in_order_has_counts(path, punches, control)
+      in_order_has_counts(path, trail, butterfly.center)
+      prove every control in path { trail.has(control) } by {
+        in_order_has_counts(path, trail, control)
       }
     }
   }
 }
 
-proof fn in_order_has_counts(controls: [Control], punches: [Control], control: Control) {
-  claim if punched_in_order(controls, punches) {
-    punches.count_of(control) >= controls.count_of(control)
+proof fn in_order_has_counts(controls: [Control], trail: [Control], control: Control) {
+  claim if punched_in_order(controls, trail) {
+    trail.count_of(control) >= controls.count_of(control)
   }
 
   decreases controls.size
 
   if controls.last() is some(last) {
     rest = controls[..controls.size - 1]
-    prove every at in 0..punches.size {
-      if punches[at] == last and punched_in_order(rest, punches[..at]) {
-        punches.count_of(control) >= controls.count_of(control)
+    prove every at in 0..trail.size {
+      if trail[at] == last and punched_in_order(rest, trail[..at]) {
+        trail.count_of(control) >= controls.count_of(control)
       }
     } by {
-      in_order_has_counts(rest, punches[..at], control)
+      in_order_has_counts(rest, trail[..at], control)
     }
   }
 }
@@ -471,7 +466,7 @@ proof fn required_visits_are_not_doubled(
   require count <= sections.size, course.is_valid_course(sections)
 
   claim if course.are_valid_orders(sections, loop_orders) {
-    moves_on_after_each(visits, sections) and groups_have_no_repeats(visits)
+    moves_on_after_each(visits, sections) and route.groups_have_no_repeats(visits)
   }
 
   // The next section can only clash with the last of these visits.

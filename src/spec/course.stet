@@ -83,7 +83,7 @@ pub spec fn is_valid_spare_at(sections: [Section], spare_units: [Spare], index: 
 }
 
 // Each spare's code stands for its control, and no other code stands for anything.
-pub spec fn holds_exactly(by_code: Map<Control, Control>, spare_units: [Spare]) -> Bool {
+pub spec fn holds_exactly(by_code: Map<Code, Control>, spare_units: [Spare]) -> Bool {
   every spare in spare_units { by_code.get(spare.code) == spare.control }
     and every code, control in by_code {
       any spare in spare_units { spare.code == code and spare.control == control }
