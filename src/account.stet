@@ -101,29 +101,24 @@ pub fn account_for(race_course: Course, loop_orders: [List<Text>], punches: [Cod
     return Account { entries, other_orders: [], untried: [], spares: race_course.spares }
   }
 
-  // Without spares, the card needn't be copied.
-  trail: [Control] = if assigned.spares.is_empty() {
-    punches
-  } else {
-    assigned.spares.controls_of(punches)
-  }
+  race_course.spares.with_trail(punches, trail => {
+    proof rules.no_visit_is_doubled(race_course, loop_orders)
+    best = reading.best_reading(assigned.visits, trail)
+    proof full_reading_is_accepted(assigned, punches, best)
 
-  proof rules.no_visit_is_doubled(race_course, loop_orders)
-  best = reading.best_reading(assigned.visits, trail)
-  proof full_reading_is_accepted(assigned, punches, best)
-
-  // The search for other orders isn't proved, so what it finds is put to the real ruling.
-  other_orders = reorder.other_orders(race_course, loop_orders, trail)
-  if not other_orders.is_empty() {
-    shown = orders_as_shown(race_course.sections, loop_orders, other_orders)
-    if not is_accepted(race_course, shown, punches) {
-      panic("the card should fit the other orders")
+    // The search for other orders isn't proved, so what it finds is put to the real ruling.
+    other_orders = reorder.other_orders(race_course, loop_orders, trail)
+    if not other_orders.is_empty() {
+      shown = orders_as_shown(race_course.sections, loop_orders, other_orders)
+      if not is_accepted(race_course, shown, punches) {
+        panic("the card should fit the other orders")
+      }
     }
-  }
 
-  untried = if other_orders.is_empty() { reorder.untried_butterflies(race_course) } else { [] }
-  entries = entries_for(assigned.visits, trail, best)
-  Account { entries, other_orders, untried, spares: race_course.spares }
+    untried = if other_orders.is_empty() { reorder.untried_butterflies(race_course) } else { [] }
+    entries = entries_for(assigned.visits, trail, best)
+    Account { entries, other_orders, untried, spares: race_course.spares }
+  })
 }
 
 // Each butterfly's order, which is the one that's shown for its section, or else the assigned one.

@@ -7,20 +7,19 @@ import ./spares { Spares }
 
 // `punches` are the ones that the ruling was made on.
 pub fn explain(ruling: Ruling, punches: [Code]) -> Text {
-  with_spares(punches, ruling.spares, trail => ruling_report(ruling.verdict, trail))
+  whole_report(punches, ruling.spares, trail => ruling_report(ruling.verdict, trail))
 }
 
 // `punches` are the ones that the account was made on.
 pub fn explain_account(run_account: Account, punches: [Code]) -> Text {
-  with_spares(punches, run_account.spares, trail => account_report(run_account, trail))
+  whole_report(punches, run_account.spares, trail => account_report(run_account, trail))
 }
 
-// Words a report as if each punch had its control's own code, and then lists those that didn't.
-fn with_spares(punches: [Code], course_spares: Spares, word: fn([Control]) -> Text) -> Text {
-  if course_spares.is_empty() { return word(punches) }
-
-  trail = course_spares.controls_of(punches)
-  join_paragraphs([word(trail), spare_punches(punches, trail)])
+// Words a report from the card's trail, and then lists the punches that were made at spare units.
+fn whole_report(punches: [Code], course_spares: Spares, word: fn([Control]) -> Text) -> Text {
+  course_spares.with_trail(punches, trail => {
+    join_paragraphs([word(trail), spare_punches(punches, trail)])
+  })
 }
 
 fn ruling_report(verdict: Verdict, trail: [Control]) -> Text {

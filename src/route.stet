@@ -116,22 +116,22 @@ pub spec fn is_stuck(visits: [Visit], trail: [Control], chosen: [Size]) -> Bool 
 
 // Judges a run. `punches` has the code of each punch, in the order that they were made.
 pub fn Route.check(self, punches: [Code]) -> Ruling {
-  spec card_trail = spares.trail_of(@spares, punches)
+  spec trail = spares.trail_of(@spares, punches)
   spec met = result.matches()
   spec shown = met.map(each_match => each_match.punch)
 
   // The matches are for the first visits of the route, and they keep the rules.
   claim met.size <= @visits.size and every i in 0..met.size { met[i].visit == @visits[i] }
-  claim satisfies(@visits, card_trail, shown)
+  claim satisfies(@visits, trail, shown)
 
   // Each visit gets the earliest punch that can serve it. If one is missing, each punch at its
   // control has already counted, or precedes the punch for a visit that has to come first.
-  claim are_earliest(@visits, card_trail, shown)
-  claim is_stuck(@visits, card_trail, shown)
+  claim are_earliest(@visits, trail, shown)
+  claim is_stuck(@visits, trail, shown)
 
   // No other way of reading the punches gets further along the route.
   claim every other: List<Size> {
-    if satisfies(@visits, card_trail, other) { other.size <= met.size }
+    if satisfies(@visits, trail, other) { other.size <= met.size }
   }
 
   // The run is accepted if every visit is met, and otherwise the next one is named.
@@ -146,9 +146,7 @@ pub fn Route.check(self, punches: [Code]) -> Ruling {
   claim never panics
   claim terminates
 
-  // Without spares, the card needn't be copied.
-  trail: [Control] = if @spares.is_empty() { punches } else { @spares.controls_of(punches) }
-  chosen = choose_punches(@visits, trail)
+  chosen = @spares.with_trail(punches, card_trail => choose_punches(@visits, card_trail))
   matches = List.filled_by(chosen.size, i => Match { visit: @visits[i], punch: chosen[i] })
   prove every other: List<Size> {
     if satisfies(@visits, trail, other) { other.size <= chosen.size }

@@ -10,7 +10,13 @@ import ./route { Code, Control }
 pub data Spare { code: Code, control: Control }
 
 // A course's spares, as the control that each one's code stands for.
+//
+// A `Route` freezes them, so that its rulings share them, and `check` copies none however many
+// runners it judges. A `Course` and an `Account` share theirs with nothing, and hold them plain.
+// Callers can read all four fields, so changing the type of one could break their code.
 pub data Spares { by_code: Map<Code, Control> = Map() }
+
+pub fn Spares.is_empty(self) -> Bool { @by_code.is_empty() }
 
 // Any code that isn't a spare's is a control's own.
 pub fn Spares.control_of(self, code: Code) -> Control { @by_code.get(code) else code }
@@ -22,11 +28,19 @@ pub fn Spares.controls_of(self, punches: [Code]) -> List<Control> {
   punches.map(code => @control_of(code))
 }
 
+// Calls `use` with the card's trail. Without spares that's the card itself, so it isn't copied.
+internal fn Spares.with_trail<R: Owned, E>(
+  self,
+  punches: [Code],
+  use: fn([Control]) -> R fails E,
+) -> R fails E {
+  trail: [Control] = if @is_empty() { punches } else { @controls_of(punches) }
+  use(trail)
+}
+
 // The control at which each punch was made. The rules of the sport are about these.
 pub spec fn trail_of(course_spares: Spares, punches: [Code]) -> [Control] {
   claim if course_spares.by_code.is_empty() { result == punches }
 
   punches.map(code => course_spares.by_code.get(code) else code)
 }
-
-pub fn Spares.is_empty(self) -> Bool { @by_code.is_empty() }
