@@ -18,7 +18,9 @@ pub fn explain_account(run_account: Account, punches: [Code]) -> Text {
 // Words a report from the card's trail, and then lists the punches that were made at spare units.
 fn whole_report(punches: [Code], course_spares: Spares, word: fn([Control]) -> Text) -> Text {
   course_spares.with_trail(punches, trail => {
-    join_paragraphs([word(trail), spare_punches(punches, trail)])
+    var report = word(trail)
+    if trail != punches { report.add("\n{spare_punches(punches, trail)}") }
+    report
   })
 }
 
@@ -152,7 +154,7 @@ fn spare_punches(punches: [Code], trail: [Control]) -> Text {
     if code != control { listed.push("{index + 1} (code {code}, control {control})") }
   }
 
-  if listed.is_empty() { "" } else { "Punches at spare units: {listed.join(", ")}\n" }
+  "Punches at spare units: {listed.join(", ")}\n"
 }
 
 fn requirement(visit: Visit) -> Text {
