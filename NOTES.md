@@ -50,11 +50,6 @@
   a dictionary whose alphabet is the assigned order.
 
 ### Courses
-- A course is refused if it, a section or a loop is empty, if a butterfly has no loops or two of one
-  name, or if a loop lists its own center.
-- A course is refused if a section begins at the control where the one before it ends. A butterfly
-  begins and ends at its center, and a group of one at that control. A larger group has no fixed
-  beginning or end.
 - A refusal for a doubled control names the control, and the loop if it's in one.
 - A clash between two sections is a flaw of the later one, and is named only if that section has no
   flaw of its own.
