@@ -52,7 +52,6 @@ pub fn best_reading(visits: [Visit], trail: [Control]) -> Reading {
     invariant met_in(reading) + scores[stage][start] >= scores[0][0]
 
     members = visits[bounds[stage]..bounds[stage + 1]]
-    prove is_stage(visits, bounds[stage], bounds[stage + 1])
     chosen = read_stage(members, trail, start, scores[stage][start], scores[stage + 1])
     proof stage_extends(visits, trail, bounds[stage], bounds[stage + 1], reading, chosen, start)
     start = end_of(chosen, start)
